@@ -1,0 +1,46 @@
+// The body of a frame, and the bodies of the replies to it:
+//
+//     "ADM-CID"0001R1L0#1234[#1234|1110 01 007]_14:05:09,01-06-2027
+//
+// That's the format, sequence number, receiver (optional), line, account, payload and timestamp.
+import ./ids { Account, Sequence }
+
+pub data Message {
+  format: Str,
+  header: Str,  // From the sequence number through the account, as it was sent. Replies echo it.
+  sequence: Sequence,
+  account: Account,
+  payload: Str,
+  trailer: Str,  // All that follows the payload.
+}
+
+pub fn parse(body: [u8]) -> Message? {
+  text = try body.utf8()
+  (format, after_format) = (try text.strip_prefix(`"`)).cut('"')
+  (header, after_header) = (try after_format).cut('[')
+  (payload, trailer) = (try after_header).cut(']')
+  (routing, account) = header.cut('#')
+  if not is_receiver_and_line(try routing.slice(4, routing.size)) { return none }
+
+  Message {
+    format,
+    header,
+    sequence: try Sequence.of(try ids.parse_decimal(routing.first_bytes(4), 4)),
+    account: try ids.parse_account(try account),
+    payload,
+    trailer: try trailer,
+  }
+}
+
+fn is_receiver_and_line(text: Str) -> Bool {
+  (receiver, some(line)) = text.cut('L') else return false
+  ids.is_hex(line, 1, 6)
+    and (receiver == ""
+      or (receiver.strip_prefix("R") is some(number) and ids.is_hex(number, 1, 6)))
+}
+
+// Tells the panel that it needn't send this message again.
+pub fn Message.ack(self) -> Text { "\"ACK\"{@header}[]" }
+
+// Tells the panel that the message arrived whole, but can't be handled here.
+pub fn Message.duh(self) -> Text { "\"DUH\"{@header}[]" }
