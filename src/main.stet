@@ -4,22 +4,27 @@ import system
 import tasks
 import server/listener
 import server/saved_state
+import ./intake
 import ./state { database }
 import ./talk
 
 // Receives SIA DC-09 alarm reports during a walk test.
 data Options is cli.Cli {
-  listen: net.Address,  // where panels connect
-  data: cli.File,       // the folder for this test's evidence (use a new one for each test)
+  listen: net.Address,         // where panels connect
+  data: cli.File,              // the folder for this test's evidence (use a new one for each test)
+  tolerance: Tolerance = 40s,  // how far a timestamp may be from this machine's clock, either way
+  allow_untimed: Bool,         // accept frames that have no timestamp
 }
 
-fn serve_panels(address: net.Address) {
+type Tolerance = Duration where it >= 1s, "must be at least 1s, since timestamps are in seconds"
+
+fn serve_panels(address: net.Address, policy: intake.Policy) {
   has_listened = listener.serve(
     address.host,
     address.port,
     talk.options,
     port => Console.line("listening for panels on {address.line_with_port(port)}"),
-    connection => talk.handle_connection(edit connection),
+    connection => talk.handle_connection(edit connection, policy),
     talk.send_goodbye,
   )
   if not has_listened { tasks.quit(1) }
@@ -30,7 +35,8 @@ fn serve_panels(address: net.Address) {
 fn main() {
   system.private_file_modes()  // so that this machine's other users can't read what it saves
   options = cli.read<Options>("walktest")
+  policy = intake.Policy { tolerance: options.tolerance, allows_untimed: options.allow_untimed }
   with saved_state.Store = database.open_in(options.data.path()) {
-    database.upkeep().run(() => serve_panels(options.listen))
+    database.upkeep().run(() => serve_panels(options.listen, policy))
   }
 }

@@ -1,6 +1,7 @@
 // These tests run the real main on a simulated network, disk and clock.
 import server/scenarios { set_disk_fault, stored_rows, write_bytes }
 import ./frame
+import ./timestamp
 
 with scenarios
 
@@ -14,8 +15,9 @@ fn send(connection: Str, text: Str) -> Text {
 }
 
 // The frame in which panel 1234 reports an event, such as "1110 01 001".
-fn report(sequence: Int, event: Str) -> Text {
-  frame.wrap("\"ADM-CID\"{sequence.zero_pad(4)}L0#1234[#1234|{event}]")
+fn report(sequence: Int, event: Str, clock_error: Duration = 0s) -> Text {
+  sent_at = timestamp.format(Clock.now() + clock_error)
+  frame.wrap("\"ADM-CID\"{sequence.zero_pad(4)}L0#1234[#1234|{event}]{sent_at}")
 }
 
 fn ack(sequence: Int) -> Text { frame.wrap("\"ACK\"{sequence.zero_pad(4)}L0#1234[]") }
@@ -47,6 +49,16 @@ test "a report that can't be saved isn't acknowledged" {
     expect send("panel", report(1, "1110 01 001")) == ""
     set_disk_fault(:ok)
     expect send("panel", report(1, "1110 01 001")) == ack(1)
+    expect saved_count() == 1
+  })
+}
+
+test "a panel with a wrong clock is told the time, and counts once it has corrected it" {
+  with_server(() => {
+    reply = send("panel", report(1, "1110 01 001", clock_error: each(-45s, 45s)))
+    expect reply.contains(`"NAK"0000R0L0A0[]_`)
+    expect saved_count() == 0
+    expect send("panel", report(1, "1110 01 001", clock_error: -35s)) == ack(1)
     expect saved_count() == 1
   })
 }

@@ -4,21 +4,20 @@
 //
 // That's the format, sequence number, receiver (optional), line, account, payload and timestamp.
 import ./ids { Account, Sequence }
+import ./timestamp
 
 pub data Message {
   format: Str,
   header: Str,  // From the sequence number through the account, as it was sent. Replies echo it.
   sequence: Sequence,
   account: Account,
-  payload: Str,
-  trailer: Str,  // All that follows the payload.
+  content: Str,  // All that follows the `[`. If it's encrypted, the `]` is hidden too.
 }
 
 pub fn parse(body: [u8]) -> Message? {
   text = try body.utf8()
   (format, after_format) = (try text.strip_prefix(`"`)).cut('"')
-  (header, after_header) = (try after_format).cut('[')
-  (payload, trailer) = (try after_header).cut(']')
+  (header, content) = (try after_format).cut('[')
   (routing, account) = header.cut('#')
   if not is_receiver_and_line(try routing.slice(4, routing.size)) { return none }
 
@@ -27,8 +26,7 @@ pub fn parse(body: [u8]) -> Message? {
     header,
     sequence: try Sequence.of(try ids.parse_decimal(routing.first_bytes(4), 4)),
     account: try ids.parse_account(try account),
-    payload,
-    trailer: try trailer,
+    content: try content,
   }
 }
 
@@ -44,3 +42,6 @@ pub fn Message.ack(self) -> Text { "\"ACK\"{@header}[]" }
 
 // Tells the panel that the message arrived whole, but can't be handled here.
 pub fn Message.duh(self) -> Text { "\"DUH\"{@header}[]" }
+
+// Tells the panel to correct its clock and send the message again. DC-09 fixes this header.
+pub fn nak(now: Moment) -> Text { "\"NAK\"0000R0L0A0[]{timestamp.format(now)}" }

@@ -1,7 +1,7 @@
 test "a message is taken apart, and its replies echo the header" {
   message = parse(`"ADM-CID"0042R1aL0#12ab[#12ab|1110 01 007]_x`) else panic("it's valid")
   expect message.format == "ADM-CID" and message.sequence == 42 and message.account == "12AB"
-  expect message.payload == "#12ab|1110 01 007" and message.trailer == "_x"
+  expect message.content == "#12ab|1110 01 007]_x"
   expect message.ack() == `"ACK"0042R1aL0#12ab[]`
   expect message.duh() == `"DUH"0042R1aL0#12ab[]`
 }
@@ -31,4 +31,4 @@ test "a bad header is refused" {
   expect parse("\"NULL\"{header}[]") is none
 }
 
-expect parse(each(`NULL"0001L0#1234[]`, `"NULL0001L0#1234[]`, `"NULL"0001L0#1234[`)) is none
+expect parse(each(`NULL"0001L0#1234[]`, `"NULL0001L0#1234[]`, `"NULL"0001L0#1234`)) is none

@@ -1,11 +1,10 @@
 // The saved evidence: every report that was counted, under the device that it's about.
 import server/saved_state
 import server/store
-import ./ids { Account, Code, DeviceId, Zone }
+import ./ids { Account, Code, Zone }
+import ./intake { Report }
 
-pub data Report { device: DeviceId, code: Code }
-
-data Entry { code: Code }
+data Entry { code: Code, sent_at: Moment }
 
 pub type State {
   // The key's last part numbers the reports in the order that they arrived.
@@ -24,6 +23,6 @@ pub State is saved_state.Stored {
 }
 
 pub fn State.record(edit self, report: Report) {
-  key = (report.device.account, report.device.zone, @entries.size())
-  @entries.insert(key, Entry { code: report.code })
+  key = (report.account, report.event.zone, @entries.size())
+  @entries.insert(key, Entry { code: report.event.code, sent_at: report.sent_at })
 }

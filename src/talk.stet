@@ -2,14 +2,14 @@
 import net
 import server/listener
 import server/rules
-import ./contact_id
 import ./frame
-import ./ids { DeviceId }
-import ./message
-import ./state { database, Report }
+import ./intake
+import ./state { database }
 
 // This has room for a whole frame after one that lost its CR.
 const max_chunk_size = 2 * (frame.prefix_size + frame.max_body_size)
+
+const max_logged_size = 128  // How much of a refused frame is logged.
 
 // A panel may hold its connection through a long quiet spell, and reconnects if it's dropped.
 pub const options: listener.Options = listener.Options {
@@ -20,11 +20,11 @@ pub const options: listener.Options = listener.Options {
   files_per_connection: 0,
 }
 
-pub fn handle_connection(edit connection: listener.Connection) {
+pub fn handle_connection(edit connection: listener.Connection, policy: intake.Policy) {
   loop {
     connection.mark_idle()  // A shutdown doesn't wait for a connection that is between frames.
     chunk = connection.read_until('\r', max_chunk_size)
-    if respond(chunk) is some(reply) {
+    if respond(chunk, policy) is some(reply) {
       connection.send(frame.wrap(reply))
       connection.flush()
     }
@@ -35,17 +35,20 @@ pub fn handle_connection(edit connection: listener.Connection) {
 pub fn send_goodbye(_socket: net.Conn, _reason: listener.EndReason) {}
 
 // Returns the body of the reply. With none, the panel times out and sends the message again.
-fn respond(chunk: [u8]) -> Text? {
-  body = frame.unwrap(chunk) catch _ { return none }
-  received = try message.parse(body)
-  if received.format != "ADM-CID" { return received.duh() }
-  event = contact_id.parse(received.payload, received.account) else return received.duh()
-  device = DeviceId { account: received.account, zone: event.zone }
-  report = Report { device, code: event.code }
-  database.change(rules.no_caller(), (state, _) => state.record(report)) catch e {
-    Log.line("can't save a report: {e}")
-    return none
-  }
+fn respond(chunk: [u8], policy: intake.Policy) -> Text? {
+  match intake.decide(chunk, Clock.now(), policy) {
+    :record(report, ack) => {
+      database.change(rules.no_caller(), (state, _) => state.record(report)) catch e {
+        Log.line("can't save a report from {report.account}, so it wasn't acknowledged: {e}")
+        return none
+      }
 
-  received.ack()
+      ack
+    }
+    :link_test(ack) => ack
+    :refuse(reason, reply) => {
+      Log.line("refused a frame: {reason}: {chunk.last_items(max_logged_size).utf8_lossy()}")
+      reply
+    }
+  }
 }

@@ -1,0 +1,95 @@
+// Decides whether a frame is evidence, and how to answer it.
+import ./contact_id { Event }
+import ./frame
+import ./ids { Account, Sequence }
+import ./message { Message }
+import ./timestamp
+
+pub data Policy { tolerance: Duration, allows_untimed: Bool }
+
+// An event from a frame that passed every check. No other module can make one.
+pub type Report {
+  pub readonly account: Account,
+  pub readonly sequence: Sequence,
+  pub readonly event: Event,
+  pub readonly sent_at: Moment,  // If the frame had no timestamp, this is when it arrived.
+}
+
+// The replies are the bodies of frames.
+pub type Decision =
+  | record(report: Report, ack: Text)
+  | link_test(ack: Text)
+  | refuse(reason: Refusal, reply: Text?)
+
+pub type Refusal =
+  | damaged(frame.Damage)
+  | bad_header
+  | other_format
+  | bad_payload
+  | extended_data
+  | bad_timestamp
+  | no_timestamp
+  | outside_tolerance
+
+pub Refusal is Shown {
+  fn text(self) -> LogLine {
+    match self {
+      :damaged(:no_frame) => "it doesn't begin with LF, a checksum and a length"
+      :damaged(:bad_length) => "its length is wrong"
+      :damaged(:bad_checksum) => "its checksum is wrong"
+      :bad_header => "its header can't be read"
+      :other_format => "it isn't unencrypted ADM-CID"
+      :bad_payload => "its payload can't be read, or names another account"
+      :extended_data => "it has extended data"
+      :bad_timestamp => "its timestamp can't be read"
+      :no_timestamp => "it has no timestamp (see --allow-untimed)"
+      :outside_tolerance => "its timestamp is outside the tolerance"
+    }
+  }
+}
+
+// `chunk` is all that arrived between two CRs.
+pub fn decide(chunk: [u8], now: Moment, policy: Policy) -> Decision {
+  body = frame.unwrap(chunk) catch damage { return :refuse(:damaged(damage), none) }
+  received = message.parse(body) else return :refuse(:bad_header, none)
+  accept(received, now, policy) catch reason { :refuse(reason, reply_to(reason, received, now)) }
+}
+
+fn accept(received: Message, now: Moment, policy: Policy) -> Decision fails Refusal {
+  if received.format is not "ADM-CID" | "NULL" { fail Refusal.other_format }
+  (payload, some(trailer)) = received.content.cut(']') else fail Refusal.bad_payload
+  if trailer.starts_with("[") { fail Refusal.extended_data }
+
+  if received.format == "NULL" {
+    // A link test isn't evidence, so it needs no timestamp. But it's a chance to correct a wrong
+    // clock before there's an alarm to report.
+    if trailer != "" { _ = check_timestamp(trailer, now, policy.tolerance) }
+    return :link_test(received.ack())
+  }
+
+  event = contact_id.parse(payload, received.account) else fail Refusal.bad_payload
+  sent_at = if trailer != "" {
+    check_timestamp(trailer, now, policy.tolerance)
+  } else if policy.allows_untimed {
+    now
+  } else {
+    fail Refusal.no_timestamp
+  }
+
+  report = Report { account: received.account, sequence: received.sequence, event, sent_at }
+  :record(report, received.ack())
+}
+
+fn check_timestamp(text: Str, now: Moment, tolerance: Duration) -> Moment fails Refusal {
+  sent_at = timestamp.parse(text) else fail Refusal.bad_timestamp
+  if now - sent_at > tolerance or sent_at - now > tolerance { fail Refusal.outside_tolerance }
+  sent_at
+}
+
+fn reply_to(reason: Refusal, received: Message, now: Moment) -> Text? {
+  match reason {
+    :damaged(_) | :bad_header => none
+    :other_format | :bad_payload | :extended_data => received.duh()
+    :bad_timestamp | :no_timestamp | :outside_tolerance => message.nak(now)
+  }
+}
