@@ -1,5 +1,6 @@
 // These tests run the real main on a simulated network, disk and clock.
-import server/scenarios { set_disk_fault, stored_rows, write_bytes }
+import tasks
+import server/scenarios { close, power_loss, set_disk_fault, start, stored_rows, write_bytes }
 import ./frame
 import ./timestamp
 
@@ -59,6 +60,42 @@ test "a panel with a wrong clock is told the time, and counts once it has correc
     expect reply.contains(`"NAK"0000R0L0A0[]_`)
     expect saved_count() == 0
     expect send("panel", report(1, "1110 01 001", clock_error: -35s)) == ack(1)
+    expect saved_count() == 1
+  })
+}
+
+test "a repeat is acknowledged again and counted once, even after a power failure" {
+  with_server(() => {
+    alarm = report(1, "1110 01 001")
+    expect send("panel", alarm + alarm) == ack(1) + ack(1)
+
+    power_loss()
+    start([])
+    expect send("again", alarm) == ack(1)
+    expect send("again", report(1, "1110 01 001")) == ack(1)
+    expect saved_count() == 1
+  })
+}
+
+test "copies that arrive at once on several connections are counted once" {
+  with_server(() => {
+    alarm = report(1, "1110 01 001")
+    replies = simulate(only: [], () => tasks.map_index(3, i => send("path-{i}", alarm)))
+    expect replies == [ack(1), ack(1), ack(1)]
+    expect saved_count() == 1
+  })
+}
+
+// This runs many times, with a crash, a power loss or a bad disk at each write and sync in turn.
+test "whatever fails, an acknowledged report is kept, and its resend is counted once" {
+  with_server(() => {
+    reply = simulate(() => send("panel", report(1, "1110 01 001")))
+    close("panel")
+    power_loss()
+    start([])
+    if reply != "" { expect reply == ack(1) and saved_count() == 1 }
+
+    expect send("panel", report(1, "1110 01 001")) == ack(1)
     expect saved_count() == 1
   })
 }

@@ -1,14 +1,19 @@
 // The saved evidence: every report that was counted, under the device that it's about.
 import server/saved_state
 import server/store
-import ./ids { Account, Code, Zone }
+import ./contact_id { Partition }
+import ./ids { Account, Code, Sequence, Zone }
 import ./intake { Report }
+import ./repeats { Sighting }
 
 data Entry { code: Code, sent_at: Moment }
+data Panel { reports_counted: Size }
 
 pub type State {
-  // The key's last part numbers the reports in the order that they arrived.
-  entries: store.Table<(Account, Zone, Int), Entry> = store.Table(),
+  // The key's last part numbers a panel's reports in the order that they arrived.
+  entries: store.Table<(Account, Zone, Size), Entry> = store.Table(),
+  panels: store.Table<Account, Panel> = store.Table(),
+  sightings: store.Table<(Account, Sequence, Code, Partition, Zone), Sighting> = store.Table(),
 }
 
 pub State is store.Tables
@@ -22,7 +27,22 @@ pub State is saved_state.Stored {
   }
 }
 
-pub fn State.record(edit self, report: Report) {
-  key = (report.account, report.event.zone, @entries.size())
-  @entries.insert(key, Entry { code: report.event.code, sent_at: report.sent_at })
+pub type Outcome = counted | repeat
+
+pub fn State.record(edit self, report: Report) -> Outcome {
+  Report { account, sequence, event, sent_at } = report
+  key = (account, sequence, event.code, event.partition, event.zone)
+  reports_counted = @panels.get(account)?.reports_counted else 0
+
+  if @sightings.get(key) is some(earlier)
+      and repeats.is_repeat(earlier, Sighting { sent_at, reports_counted }) {
+    // Remember a renewed timestamp, so that a stray copy of this resend is known too.
+    if sent_at > earlier.sent_at { @sightings.put(key, Sighting { ..earlier, sent_at }) }
+    return :repeat
+  }
+
+  @entries.insert((account, event.zone, reports_counted), Entry { code: event.code, sent_at })
+  @panels.put(account, Panel { reports_counted: reports_counted + 1 })
+  @sightings.put(key, Sighting { sent_at, reports_counted: reports_counted + 1 })
+  :counted
 }

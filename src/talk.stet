@@ -38,7 +38,7 @@ pub fn send_goodbye(_socket: net.Conn, _reason: listener.EndReason) {}
 fn respond(chunk: [u8], policy: intake.Policy) -> Text? {
   match intake.decide(chunk, Clock.now(), policy) {
     :record(report, ack) => {
-      database.change(rules.no_caller(), (state, _) => state.record(report)) catch e {
+      _ = database.change(rules.no_caller(), (state, _) => state.record(report)) catch e {
         Log.line("can't save a report from {report.account}, so it wasn't acknowledged: {e}")
         return none
       }

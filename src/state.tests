@@ -1,0 +1,75 @@
+import ./frame
+import ./timestamp
+
+const alarm = "1110 01 001"
+const restore = "3110 01 001"
+
+// Records an event that's sent, and arrives, at `time` into the test.
+fn State.hear(
+  edit self,
+  sequence: Int,
+  event: Str,
+  time: Duration,
+  account: Str = "1234",
+) -> Outcome {
+  now = Moment.epoch() + time
+  body = "\"ADM-CID\"{sequence.zero_pad(4)}L0#{account}[{event}]{timestamp.format(now)}"
+  policy = intake.Policy { tolerance: 1s, allows_untimed: false }
+  :record(report, _) =
+    intake.decide(frame.wrap(body).trim_suffix("\r"), now, policy) else panic("the frame is valid")
+  @record(report)
+}
+
+test "a resend is a repeat, even with a new timestamp and after other reports" {
+  var state = State {}
+  expect state.hear(1, alarm, 0s) == :counted
+  expect state.hear(2, restore, 1s) == :counted
+  expect state.hear(1, alarm, each(0s, 10s, 5m)) == :repeat
+  expect state.entries.size() == 2
+}
+
+test "a report is new if its account, sequence number or event differs" {
+  var state = State {}
+  expect state.hear(1, alarm, 0s) == :counted
+  expect state.hear(1, alarm, 0s, account: "5678") == :counted
+  expect state.hear(2, alarm, 0s) == :counted
+  expect state.hear(1, each(restore, "1110 02 001", "1110 01 002"), 0s) == :counted
+}
+
+test "a resend after a long outage is a repeat, and so is a late copy of it" {
+  var state = State {}
+  expect state.hear(1, restore, 0s) == :counted
+  expect state.hear(1, alarm, 1s, account: "5678") == :counted
+  expect state.hear(1, restore, 2h) == :repeat
+  expect state.hear(2, alarm, 2h) == :counted
+  expect state.hear(1, restore, 2h) == :repeat
+}
+
+test "a panel that restarts its numbering can trip the same device again" {
+  var state = State {}
+  expect state.hear(1, alarm, 0s) == :counted
+  expect state.hear(2, restore, 1s) == :counted
+  expect state.hear(1, alarm, 301s) == :counted
+  expect state.hear(1, alarm, 302s) == :repeat
+}
+
+test "a number is used again after 9999, however soon" {
+  var state = State {}
+  for sequence in 1..=9999 { expect state.hear(sequence, alarm, 0s) == :counted }
+  expect state.hear(1, alarm, 1m) == :counted
+}
+
+test "evidence can't be changed or removed" {
+  var before = State {}
+  _ = before.hear(1, alarm, 0s)
+
+  var after = copy before, tx = saved_state.fake_tx("", Moment.epoch())
+  if each(true, false) {
+    after.entries.remove(("1234", 1, 0))
+  } else {
+    expect after.entries.update(("1234", 1, 0), entry => { entry.code = 3110 })
+  }
+
+  saved_state.run_rules(before, after, edit tx)
+  expect tx.broken_rule is not none
+}
