@@ -18,7 +18,7 @@ pub fn parse(payload: Str, account: Account) -> Event? {
 
   [code, partition, zone] = fields.split(' ').list() else return none
   Event {
-    code: try Code.of(try parse_decimal(code, 4)),
+    code: try ids.parse_code(code),
     partition: try Partition.of(try parse_decimal(partition, 2)),
     zone: try Zone.of(try parse_decimal(zone, 3)),
   }

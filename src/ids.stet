@@ -17,6 +17,8 @@ pub fn is_hex(text: Str, min_size: Int, max_size: Int) -> Bool {
 
 pub fn parse_account(text: Str) -> Account? { Account.of(text.upper_ascii()) }
 
+pub fn parse_code(text: Str) -> Code? { Code.of(try parse_decimal(text, 4)) }
+
 // Reads a field of exactly `size` decimal digits.
 pub fn parse_decimal(text: Str, size: Int) -> Int? {
   if text.size != size { return none }

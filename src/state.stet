@@ -5,8 +5,8 @@ import ./contact_id { Partition }
 import ./ids { Account, Code, Sequence, Zone }
 import ./intake { Report }
 import ./repeats { Sighting }
+import ./verdict { Entry }
 
-data Entry { code: Code, sent_at: Moment }
 data Panel { reports_counted: Size }
 
 pub type State {

@@ -1,0 +1,85 @@
+// Decides whether a device has passed, from the reports that were counted for it.
+import ./codes { CodePair, Codes }
+import ./ids { Code }
+
+pub data Entry { code: Code, sent_at: Moment }
+
+pub type Status = passed | unfinished | silent
+
+// `history` is in the order that the reports arrived.
+pub fn status(history: [Entry], pairs: Codes) -> Status {
+  // A device passes exactly when it has activated, and each activation has its own later restore.
+  claim (result is :passed)
+    == ((any entry in history {
+      any pair in pairs { entry.code == pair.activation }
+    })
+      and every pair in pairs {
+        is_restored(history, pair) and is_restored(by_timestamp(history), pair)
+      })
+
+  // It's silent exactly when it has sent none of the inspector's codes.
+  claim (result is :silent) == every entry in history {
+    every pair in pairs { entry.code != pair.activation and entry.code != pair.restore }
+  }
+
+  // A device is never passed while its last word on some kind of alarm is that it's on.
+  claim if result is :passed {
+    every pair in pairs {
+      every at in 0..history.size {
+        if history[at].code == pair.activation { count_code(history[at..], pair.restore) > 0 }
+      }
+    }
+  }
+
+  if history.any(entry => codes.is_activation(entry.code, pairs)) {
+    if pairs.all(pair => restores_owed(history, pair) == 0) { :passed } else { :unfinished }
+  } else if history.any(entry => codes.is_restore(entry.code, pairs)) {
+    :unfinished
+  } else {
+    :silent
+  }
+}
+
+// A restore has to follow its activation both as they arrived and by their timestamps. An old
+// restore may be held up on the way, and a panel's clock may be set back.
+pub fn restores_owed(history: [Entry], pair: CodePair) -> Size {
+  claim (result == 0) == (is_restored(history, pair) and is_restored(by_timestamp(history), pair))
+
+  max(count_unrestored(history, pair), count_unrestored(by_timestamp(history), pair))
+}
+
+// Reports from the same second stay in the order that they arrived.
+fn by_timestamp(history: [Entry]) -> List<Entry> { history.sorted_by(entry => entry.sent_at) }
+
+fn count_unrestored(entries: [Entry], pair: CodePair) -> Size {
+  claim (result == 0) == is_restored(entries, pair)
+
+  var unrestored = 0, spare_restores = 0
+  for at, entry in reverse entries {
+    invariant 0 <= unrestored <= entries.size - at and 0 <= spare_restores <= entries.size - at
+    invariant spare_restores - unrestored == surplus(entries[at..], pair)
+    invariant (unrestored == 0)
+      == every start in at..entries.size { surplus(entries[start..], pair) >= 0 }
+
+    if entry.code == pair.restore { spare_restores += 1 }
+    if entry.code == pair.activation {
+      if spare_restores > 0 { spare_restores -= 1 } else { unrestored += 1 }
+    }
+  }
+
+  unrestored
+}
+
+// Each activation can be given a later restore of its own just when, from any report on, there are
+// at least as many restores as activations.
+spec fn is_restored(entries: [Entry], pair: CodePair) -> Bool {
+  every start in 0..entries.size { surplus(entries[start..], pair) >= 0 }
+}
+
+spec fn surplus(entries: [Entry], pair: CodePair) -> Int {
+  count_code(entries, pair.restore) - count_code(entries, pair.activation)
+}
+
+spec fn count_code(entries: [Entry], code: Code) -> Int {
+  entries.count(entry => entry.code == code)
+}

@@ -1,0 +1,65 @@
+const fire = CodePair { activation: 1110, restore: 3110 }
+const tamper = CodePair { activation: 1137, restore: 3137 }
+const pairs: Codes = [fire, tamper]
+
+fn entry(code: Code, second: Int) -> Entry { Entry { code, sent_at: Moment.from_seconds(second) } }
+
+// The status after these codes arrive, all in the same second.
+fn status_after(sent: [Code]) -> Status { status(sent.map(code => entry(code, 0)), pairs) }
+
+expect status_after([]) == :silent
+expect status_after([1602]) == :silent
+expect status_after([1110]) == :unfinished
+expect status_after([3110]) == :unfinished
+expect status_after([1110, 3110]) == :passed
+expect status_after([3110, 1110, 1602, 3110, 3110]) == :passed
+
+test "each activation needs a later restore of its own" {
+  expect status_after([3110, 1110]) == :unfinished
+  expect status_after([1110, 1110, 3110]) == :unfinished
+  expect status_after([1110, 3110, 3110, 1110]) == :unfinished
+  expect status_after([1110, 1110, 3110, 3110]) == :passed
+}
+
+test "a restore clears only its own kind of activation" {
+  expect status_after([1110, 3137]) == :unfinished
+  expect status_after([1110, 1137, 3110, 3110]) == :unfinished
+  expect status_after([1110, 1137, 3110, 3137]) == :passed
+}
+
+test "a restore has to be later by its timestamp, and by its arrival" {
+  expect status([entry(1110, 10), entry(3110, 9)], pairs) == :unfinished
+  expect status([entry(3110, 10), entry(1110, 9)], pairs) == :unfinished
+  expect status([entry(1110, 0), entry(1110, 10), entry(3110, 15), entry(3110, 5)], pairs)
+    == :passed
+}
+
+// The spec's words, done by hand: each activation crosses off the first free restore after it.
+fn unrestored_by_hand(sent: [Code], pair: CodePair) -> Int {
+  var used = Set<Int>(), unrestored = 0
+  for at, code in sent {
+    if code != pair.activation { continue }
+    var later = at + 1
+    while later < sent.size and (sent[later] != pair.restore or used.has(later)) { later += 1 }
+    if later < sent.size { used.add(later) } else { unrestored += 1 }
+  }
+
+  unrestored
+}
+
+test "every history of up to seven reports agrees with matching them by hand" {
+  choices: [Code; 4] = [1110, 3110, 1137, 3137]
+  for size in 0..=7 {
+    for number in 0..4.pow(size) {
+      sent = List.filled_by(size, at => choices[number / 4.pow(at) % 4])
+      history = List.filled_by(size, at => entry(sent[at], at))
+      for pair in pairs {
+        expect restores_owed(history, pair) == unrestored_by_hand(sent, pair)
+      }
+
+      has_passed = (sent.has(1110) or sent.has(1137))
+        and pairs.all(pair => unrestored_by_hand(sent, pair) == 0)
+      expect (status(history, pairs) is :passed) == has_passed
+    }
+  }
+}
