@@ -1,22 +1,34 @@
 import cli
+import io
 import net
 import system
 import tasks
+import server/config
 import server/listener
 import server/saved_state
+import ./codes { Codes }
 import ./intake
+import ./plan { Plan }
 import ./state { database }
 import ./talk
 
 // Receives SIA DC-09 alarm reports during a walk test.
 data Options is cli.Cli {
-  listen: net.Address,         // where panels connect
-  data: cli.File,              // the folder for this test's evidence (use a new one for each test)
+  listen: net.Address,  // where panels connect
+  devices: cli.File,  // the list of devices, as CSV with the columns account, zone and label
+  codes: Codes,  // an activation code and its restore code, such as 1110:3110
+  data: cli.File,  // the folder for this test's evidence (use a new one for each test)
   tolerance: Tolerance = 40s,  // how far a timestamp may be from this machine's clock, either way
-  allow_untimed: Bool,         // accept frames that have no timestamp
+  allow_untimed: Bool,  // accept frames that have no timestamp
 }
 
 type Tolerance = Duration where it >= 1s, "must be at least 1s, since timestamps are in seconds"
+
+fn read_plan(list: Path, pairs: Codes) -> Plan {
+  plan.parse(io.read_text(list), pairs) catch e {
+    fail config.exit_error(2, "can't use the list of devices: {e}")
+  }
+}
 
 fn serve_panels(address: net.Address, policy: intake.Policy) {
   has_listened = listener.serve(
@@ -30,11 +42,13 @@ fn serve_panels(address: net.Address, policy: intake.Policy) {
   if not has_listened { tasks.quit(1) }
 }
 
-// The exit code is 2 for a bad option, 3 if the data is in use, 4 if it's damaged, and 1 for any
-// other failure.
+// The exit code is 2 for a bad option or list, 3 if the data is in use, 4 if it's damaged, and 1
+// for any other failure.
 fn main() {
   system.private_file_modes()  // so that this machine's other users can't read what it saves
   options = cli.read<Options>("walktest")
+  walk = read_plan(options.devices.path(), options.codes)
+  Console.line("testing {walk.labels.size} devices")
   policy = intake.Policy { tolerance: options.tolerance, allows_untimed: options.allow_untimed }
   with saved_state.Store = database.open_in(options.data.path()) {
     database.upkeep().run(() => serve_panels(options.listen, policy))

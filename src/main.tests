@@ -1,13 +1,23 @@
 // These tests run the real main on a simulated network, disk and clock.
 import tasks
-import server/scenarios { close, power_loss, set_disk_fault, start, stored_rows, write_bytes }
+import server/scenarios {
+  close, power_loss, run_command, set_disk_fault, start, stored_rows, write_bytes,
+}
 import ./frame
 import ./timestamp
 
 with scenarios
 
+const arguments = "--listen 127.0.0.1:8090 --data data --devices list.csv --codes 1110:3110"
+const list = "account,zone,label\n1234,1,Lobby smoke\n1234,2,Stair pull station\n"
+
 fn with_server(scenario: fn()) {
-  scenarios.run(main, settings: ["--listen", "127.0.0.1:8090", "--data", "data"], scenario)
+  scenarios.run(
+    main,
+    settings: arguments.words().list(),
+    files: [("list.csv", list.bytes)],
+    scenario,
+  )
 }
 
 // Sends text on the named connection, which stays open, and returns the reply, if any.
@@ -97,5 +107,21 @@ test "whatever fails, an acknowledged report is kept, and its resend is counted 
 
     expect send("panel", report(1, "1110 01 001")) == ack(1)
     expect saved_count() == 1
+  })
+}
+
+test "it won't start with a bad list, codes or tolerance" {
+  (mistake, complaint) = each(
+    (arguments.replace("list.csv", "missing.csv"), "can't use the list of devices"),
+    (arguments.replace("list.csv", "empty.csv"), "it has no devices"),
+    (arguments.replace(" --codes 1110:3110", ""), "at least once"),
+    ("{arguments} --codes 1111:3110", "can't use a code twice"),
+    ("{arguments} --codes FA:FR", "such as 1110:3110"),
+    ("{arguments} --tolerance 0s", "at least 1s"),
+  )
+  files = [("list.csv", list.bytes), ("empty.csv", "account,zone\n".bytes)]
+  scenarios.run(main, autostart: false, files: files, () => {
+    outcome = run_command(mistake)
+    expect outcome.exit_code == 2 and outcome.stderr.contains(complaint)
   })
 }
