@@ -2,7 +2,7 @@
 import server/saved_state
 import server/store
 import ./contact_id { Partition }
-import ./ids { Account, Code, Sequence, Zone }
+import ./ids { Account, Code, DeviceId, Sequence, Zone }
 import ./intake { Report }
 import ./repeats { Sighting }
 import ./verdict { Entry }
@@ -19,6 +19,8 @@ pub type State {
 pub State is store.Tables
 
 pub const database = saved_state.Database<State>.new()
+
+pub fn State.new() -> State { State {} }
 
 pub State is saved_state.Stored {
   fn rules(before: State, after: State, edit tx: saved_state.Tx) {
@@ -45,4 +47,21 @@ pub fn State.record(edit self, report: Report) -> Outcome {
   @panels.put(account, Panel { reports_counted: reports_counted + 1 })
   @sightings.put(key, Sighting { sent_at, reports_counted: reports_counted + 1 })
   :counted
+}
+
+// A device's reports, in the order that they arrived.
+pub fn State.history(self, device: DeviceId) -> List<Entry> {
+  @entries.all().under((device.account, device.zone)).values()
+}
+
+// Every device that has a report, by account and then by zone.
+pub fn State.devices(self) -> List<DeviceId> {
+  var devices = List<DeviceId>()
+  for row in @entries.all() {
+    (account, zone, _) = row.key()
+    device = DeviceId { account, zone }
+    if devices.last() != device { devices.push(device) }
+  }
+
+  devices
 }

@@ -1,10 +1,8 @@
-import ./frame
-import ./timestamp
+import ./helpers { report }
 
 const alarm = "1110 01 001"
 const restore = "3110 01 001"
 
-// Records an event that's sent, and arrives, at `time` into the test.
 fn State.hear(
   edit self,
   sequence: Int,
@@ -12,12 +10,7 @@ fn State.hear(
   time: Duration,
   account: Str = "1234",
 ) -> Outcome {
-  now = Moment.epoch() + time
-  body = "\"ADM-CID\"{sequence.zero_pad(4)}L0#{account}[{event}]{timestamp.format(now)}"
-  policy = intake.Policy { tolerance: 1s, allows_untimed: false }
-  :record(report, _) =
-    intake.decide(frame.wrap(body).trim_suffix("\r"), now, policy) else panic("the frame is valid")
-  @record(report)
+  @record(report(account, sequence, event, time))
 }
 
 test "a resend is a repeat, even with a new timestamp and after other reports" {

@@ -1,0 +1,97 @@
+// The table that shows the inspector where each device stands.
+import time
+import unicode
+import ./codes { Codes }
+import ./ids { DeviceId }
+import ./plan { Plan }
+import ./state { State }
+import ./verdict { Entry }
+
+// In the order that they're shown, which puts what needs the inspector's attention first.
+type Standing = unfinished | silent | unlisted | passed
+
+data Row { standing: Standing, cells: List<Text> }
+
+const headings: List<Text> = [
+  "STATUS", "ACCOUNT", "ZONE", "LABEL", "ACTIVATIONS", "RESTORES", "LAST HEARD", "NOTE",
+]
+
+pub fn format(evidence: State, walk: Plan) -> Text {
+  rows = make_rows(evidence, walk)
+  summary = "{count(rows, :passed)} of {walk.labels.size} passed, "
+    + "{count(rows, :unfinished)} unfinished, {count(rows, :silent)} silent, "
+    + "{count(rows, :unlisted)} unlisted"
+  var lines: List<List<Text>> = [headings]
+  lines.append(rows.sorted_by(row => Int(row.standing)).map(row => row.cells))
+  "{summary}\n\n{unicode.format_table(lines, [])}"
+}
+
+fn count(rows: [Row], standing: Standing) -> Size { rows.count(row => row.standing == standing) }
+
+fn make_rows(evidence: State, walk: Plan) -> List<Row> {
+  var rows = List<Row>()
+  for device, label in walk.labels {
+    history = evidence.history(device)
+    standing: Standing = match verdict.status(history, walk.codes) {
+      :passed => :passed
+      :unfinished => :unfinished
+      :silent => :silent
+    }
+
+    rows.push(make_row(standing, device, label, history, walk.codes))
+  }
+
+  for device in evidence.devices() {
+    if walk.labels.has(device) { continue }
+    history = evidence.history(device)
+
+    // With other codes, such as for a low battery or an opening, the number needn't be a zone.
+    if verdict.status(history, walk.codes) is :silent { continue }
+    rows.push(make_row(:unlisted, device, "", history, walk.codes))
+  }
+
+  rows
+}
+
+fn make_row(
+  standing: Standing,
+  device: DeviceId,
+  label: Str,
+  history: [Entry],
+  pairs: Codes,
+) -> Row {
+  activations = history.count(entry => codes.is_activation(entry.code, pairs))
+  restores = history.count(entry => codes.is_restore(entry.code, pairs))
+  last_heard = if history.last() is some(entry) { to_the_second(entry.sent_at) } else { "-" }
+  cells: List<Text> = [
+    standing.name,
+    device.account,
+    device.zone.zero_pad(3),
+    label,
+    "{activations}",
+    "{restores}",
+    last_heard,
+    note(history, pairs),
+  ]
+  Row { standing, cells }
+}
+
+fn to_the_second(moment: Moment) -> Text { time.Timestamp.of(moment).format_fixed(0) }
+
+// Says what stands between a device and a pass.
+fn note(history: [Entry], pairs: Codes) -> Text {
+  var owed = List<Text>()
+  for pair in pairs {
+    missing = verdict.restores_owed(history, pair)
+    if missing > 0 { owed.push("{missing} x {pair.restore.zero_pad(4)}") }
+  }
+
+  if not owed.is_empty() { return "needs restore {owed.join(", ")}" }
+  if history.any(entry => codes.is_activation(entry.code, pairs)) { return "" }
+  if history.any(entry => codes.is_restore(entry.code, pairs)) {
+    return "restored, but never activated"
+  }
+
+  latest = history.last() else return ""
+  "sent only other codes, last {latest.code.zero_pad(4)}"
+}

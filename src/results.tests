@@ -1,0 +1,88 @@
+import ./codes { CodePair }
+import ./helpers { report }
+
+const pairs: Codes = [
+  CodePair { activation: 1110, restore: 3110 },
+  CodePair { activation: 1137, restore: 3137 },
+]
+
+test "the table shows each kind of device, with the passes last" {
+  list = "account,zone,label\n1234,1,Lobby\n1234,2,Stair\n1234,3,Attic\n1234,4,Shop\n1234,5,Loft\n"
+  events = [
+    ("1234", "1110 01 001"),
+    ("1234", "3110 01 001"),
+    ("1234", "1110 01 002"),
+    ("1234", "1110 01 002"),
+    ("1234", "1137 01 002"),
+    ("5678", "3110 01 002"),
+    ("1234", "3110 01 003"),
+    ("1234", "1130 01 004"),
+    ("1234", "1110 01 009"),
+    ("1234", "3110 01 009"),
+    ("1234", "1602 00 000"),
+  ]
+  var evidence = State.new()
+  for at, (account, event) in events { _ = evidence.record(report(account, at, event, 1s * at)) }
+
+  expect format(evidence, plan.parse(list, pairs)) == """
+    1 of 5 passed, 2 unfinished, 2 silent, 2 unlisted
+
+    STATUS      ACCOUNT  ZONE  LABEL  ACTIVATIONS  RESTORES  LAST HEARD            NOTE
+    unfinished  1234     002   Stair  3            0         1970-01-01T00:00:04Z  needs restore 2 x 3110, 1 x 3137
+    unfinished  1234     003   Attic  0            1         1970-01-01T00:00:06Z  restored, but never activated
+    silent      1234     004   Shop   0            0         1970-01-01T00:00:07Z  sent only other codes, last 1130
+    silent      1234     005   Loft   0            0         -
+    unlisted    1234     009          1            1         1970-01-01T00:00:09Z
+    unlisted    5678     002          0            1         1970-01-01T00:00:05Z  restored, but never activated
+    passed      1234     001   Lobby  1            1         1970-01-01T00:00:01Z
+
+    """
+}
+
+type Bit = Int where 0 <= it <= 1
+type Step = trip(panel: Bit, zone: Bit) | restore(panel: Bit, zone: Bit) | resend(which: u8)
+data Tally { trips: Int = 0, open: Int = 0 }
+
+// One account begins with the other, and only zone 0 of each is listed.
+const accounts: List<Text> = ["123", "1234"]
+
+test "any walk, with resends, agrees with a tally of what the inspector did" (steps: List<Step>) {
+  var evidence = State.new(), tallies = Map<(Bit, Bit), Tally>(), sent = List<(Bit, Int, Text)>()
+  for at, step in steps.first_items(300) {  // At one a second, these fit in the resend window.
+    match step {
+      :trip(panel, zone) => {
+        edit tally = tallies.get_or_insert((panel, zone), Tally {})
+        tally.trips += 1
+        tally.open += 1
+        sent.push((panel, at, "1110 01 00{zone}"))
+      }
+      :restore(panel, zone) => {
+        edit tally = tallies.get_or_insert((panel, zone), Tally {})
+        if tally.open > 0 { tally.open -= 1 }
+        sent.push((panel, at, "3110 01 00{zone}"))
+      }
+      :resend(which) => {
+        if sent.is_empty() { continue }
+        sent.push(sent[Int(which) % sent.size])
+      }
+    }
+
+    (sender, sequence, event) = sent[sent.size - 1]
+    _ = evidence.record(report(accounts[sender], sequence, event, 1s * at))
+  }
+
+  var expected = List<Text>()
+  for panel in 0..2 {
+    word = match tallies.get((panel, 0)) {
+      none => "silent"
+      some(tally) => if tally.trips > 0 and tally.open == 0 { "passed" } else { "unfinished" }
+    }
+
+    expected.push("{word} {accounts[panel]} 000")
+    if tallies.has((panel, 1)) { expected.push("unlisted {accounts[panel]} 001") }
+  }
+
+  results = format(evidence, plan.parse("account,zone\n123,0\n1234,0\n", pairs))
+  shown = results.lines()[3..].map(line => line.words().list()[..3].join(" "))
+  expect shown.sorted() == expected.sorted()
+}
