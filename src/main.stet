@@ -7,14 +7,17 @@ import server/config
 import server/listener
 import server/saved_state
 import ./codes { Codes }
+import ./inspector
 import ./intake
 import ./plan { Plan }
+import ./results
 import ./state { database }
 import ./talk
 
 // Receives SIA DC-09 alarm reports during a walk test.
 data Options is cli.Cli {
   listen: net.Address,  // where panels connect
+  results_port: net.Port,  // where to read the results so far, from this machine only
   devices: cli.File,  // the list of devices, as CSV with the columns account, zone and label
   codes: Codes,  // an activation code and its restore code, such as 1110:3110
   data: cli.File,  // the folder for this test's evidence (use a new one for each test)
@@ -42,15 +45,37 @@ fn serve_panels(address: net.Address, policy: intake.Policy) {
   if not has_listened { tasks.quit(1) }
 }
 
+fn serve_results(port: net.Port, walk: Plan) {
+  has_listened = listener.serve(
+    "127.0.0.1",
+    port,
+    inspector.options,
+    number => Console.line("results are at 127.0.0.1:{number}"),
+    connection => inspector.send_results(edit connection, walk),
+    inspector.send_goodbye,
+  )
+  if not has_listened { tasks.quit(1) }
+}
+
 // The exit code is 2 for a bad option or list, 3 if the data is in use, 4 if it's damaged, and 1
 // for any other failure.
 fn main() {
   system.private_file_modes()  // so that this machine's other users can't read what it saves
   options = cli.read<Options>("walktest")
   walk = read_plan(options.devices.path(), options.codes)
-  Console.line("testing {walk.labels.size} devices")
   policy = intake.Policy { tolerance: options.tolerance, allows_untimed: options.allow_untimed }
   with saved_state.Store = database.open_in(options.data.path()) {
-    database.upkeep().run(() => serve_panels(options.listen, policy))
+    // A folder left over from another test would bring its passes with it.
+    earlier = database.state().report_count()
+    Console.line("testing {walk.labels.size} devices, with {earlier} reports already saved")
+
+    database.upkeep().run(() => {
+      _ = tasks.all(
+        () => serve_panels(options.listen, policy),
+        () => serve_results(options.results_port, walk),
+      )
+    })
+
+    Console.print(results.format(database.state(), walk).trim_end())
   }
 }

@@ -1,14 +1,17 @@
 // These tests run the real main on a simulated network, disk and clock.
 import tasks
 import server/scenarios {
-  close, power_loss, run_command, set_disk_fault, start, stored_rows, write_bytes,
+  checkpoint, close, connect_to, power_loss, run_command, send_sigterm, set_disk_fault, start,
+  stored_rows, write_bytes,
 }
 import ./frame
 import ./timestamp
 
 with scenarios
 
-const arguments = "--listen 127.0.0.1:8090 --data data --devices list.csv --codes 1110:3110"
+const arguments =
+  "--listen 127.0.0.1:8090 --results-port 9001 --data data --devices list.csv --codes 1110:3110"
+
 const list = "account,zone,label\n1234,1,Lobby smoke\n1234,2,Stair pull station\n"
 
 fn with_server(scenario: fn()) {
@@ -34,6 +37,54 @@ fn report(sequence: Int, event: Str, clock_error: Duration = 0s) -> Text {
 fn ack(sequence: Int) -> Text { frame.wrap("\"ACK\"{sequence.zero_pad(4)}L0#1234[]") }
 
 fn saved_count() -> Int { stored_rows("entries").size }
+
+fn read_results() -> Text {
+  connect_to("inspector", 9001)
+  reply = write_bytes("inspector", "", 2s)
+  expect reply.is_closed()
+  close("inspector")
+  reply.bytes().utf8_lossy()
+}
+
+fn summary() -> Text { read_results().cut('\n').0 }
+
+test "a walk test can be followed as it goes, and its results are printed at the end" {
+  with_server(() => {
+    since = checkpoint()
+    expect summary() == "0 of 2 passed, 0 unfinished, 2 silent, 0 unlisted"
+    expect send("panel", report(1, "1110 01 001")) == ack(1)
+    expect summary() == "0 of 2 passed, 1 unfinished, 1 silent, 0 unlisted"
+    expect send("panel", report(2, "3110 01 001")) == ack(2)
+    expect send("panel", report(2, "3110 01 001")) == ack(2)
+    expect send("panel", report(3, "1110 01 009")) == ack(3)
+    expect summary() == "1 of 2 passed, 0 unfinished, 1 silent, 1 unlisted"
+
+    last_results = read_results()
+    send_sigterm()
+    expect since.exit_codes() == [0]
+    expect since.output().contains(
+      "account 1234 zone 001 code 3110: counted\naccount 1234 zone 001 code 3110: repeat\n"
+    )
+    expect since.output().ends_with(last_results)
+  })
+}
+
+test "neither a repeated restore nor a refused one finishes a device, even after a restart" {
+  with_server(() => {
+    expect send("panel", report(1, "1110 01 001") + report(2, "1110 01 001")) == ack(1) + ack(2)
+    expect send("panel", report(3, "3110 01 001")) == ack(3)
+    power_loss()
+    start([])
+
+    expect send("again", report(3, "3110 01 001")) == ack(3)
+    expect send("again", report(4, "3110 01 002").replace("002]", "001]")) == ""
+    expect send("again", report(4, "3110 01 001", clock_error: 1m)).contains("NAK")
+    expect summary() == "0 of 2 passed, 1 unfinished, 1 silent, 0 unlisted"
+
+    expect send("again", report(4, "3110 01 001")) == ack(4)
+    expect summary() == "1 of 2 passed, 0 unfinished, 1 silent, 0 unlisted"
+  })
+}
 
 test "reports are saved and acknowledged, however the stream is split" {
   with_server(() => {

@@ -49,6 +49,8 @@ pub fn State.record(edit self, report: Report) -> Outcome {
   :counted
 }
 
+pub fn State.report_count(self) -> Size { @entries.size() }
+
 // A device's reports, in the order that they arrived.
 pub fn State.history(self, device: DeviceId) -> List<Entry> {
   @entries.all().under((device.account, device.zone)).values()

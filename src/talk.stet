@@ -4,7 +4,7 @@ import server/listener
 import server/rules
 import ./frame
 import ./intake
-import ./state { database }
+import ./state { database, Outcome }
 
 // This has room for a whole frame after one that lost its CR.
 const max_chunk_size = 2 * (frame.prefix_size + frame.max_body_size)
@@ -38,11 +38,12 @@ pub fn send_goodbye(_socket: net.Conn, _reason: listener.EndReason) {}
 fn respond(chunk: [u8], policy: intake.Policy) -> Text? {
   match intake.decide(chunk, Clock.now(), policy) {
     :record(report, ack) => {
-      _ = database.change(rules.no_caller(), (state, _) => state.record(report)) catch e {
+      outcome = database.change(rules.no_caller(), (state, _) => state.record(report)) catch e {
         Log.line("can't save a report from {report.account}, so it wasn't acknowledged: {e}")
         return none
       }
 
+      Console.line(describe(report, outcome))
       ack
     }
     :link_test(ack) => ack
@@ -51,4 +52,10 @@ fn respond(chunk: [u8], policy: intake.Policy) -> Text? {
       reply
     }
   }
+}
+
+fn describe(report: intake.Report, outcome: Outcome) -> LogLine {
+  zone = report.event.zone.zero_pad(3)
+  code = report.event.code.zero_pad(4)
+  "account {report.account} zone {zone} code {code}: {outcome.name}"
 }
