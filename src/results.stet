@@ -16,6 +16,9 @@ const headings: List<Text> = [
   "STATUS", "ACCOUNT", "ZONE", "LABEL", "ACTIVATIONS", "RESTORES", "LAST HEARD", "NOTE",
 ]
 
+const full_warning =
+  "FULL: new reports are refused, so a device that passed may be in alarm again\n"
+
 pub fn format(evidence: State, walk: Plan) -> Text {
   rows = make_rows(evidence, walk)
   summary = "{count(rows, :passed)} of {walk.labels.size} passed, "
@@ -23,7 +26,8 @@ pub fn format(evidence: State, walk: Plan) -> Text {
     + "{count(rows, :unlisted)} unlisted"
   var lines: List<List<Text>> = [headings]
   lines.append(rows.sorted_by(row => Int(row.standing)).map(row => row.cells))
-  "{summary}\n\n{unicode.format_table(lines, [])}"
+  warning = if evidence.report_count() >= state.max_reports { full_warning } else { "" }
+  "{summary}\n{warning}\n{unicode.format_table(lines, [])}"
 }
 
 fn count(rows: [Row], standing: Standing) -> Size { rows.count(row => row.standing == standing) }

@@ -7,6 +7,9 @@ import ./intake { Report }
 import ./repeats { Sighting }
 import ./verdict { Entry }
 
+// This is room for 10,000 devices to be tested a dozen times each.
+pub const max_reports = 250_000
+
 data Panel { reports_counted: Size }
 
 pub type State {
@@ -29,9 +32,9 @@ pub State is saved_state.Stored {
   }
 }
 
-pub type Outcome = counted | repeat
+pub type Outcome = counted | repeat | no_room
 
-pub fn State.record(edit self, report: Report) -> Outcome {
+pub fn State.record(edit self, report: Report, limit: Size = max_reports) -> Outcome {
   Report { account, sequence, event, sent_at } = report
   key = (account, sequence, event.code, event.partition, event.zone)
   reports_counted = @panels.get(account)?.reports_counted else 0
@@ -43,6 +46,7 @@ pub fn State.record(edit self, report: Report) -> Outcome {
     return :repeat
   }
 
+  if @entries.size() >= limit { return :no_room }
   @entries.insert((account, event.zone, reports_counted), Entry { code: event.code, sent_at })
   @panels.put(account, Panel { reports_counted: reports_counted + 1 })
   @sightings.put(key, Sighting { sent_at, reports_counted: reports_counted + 1 })

@@ -52,6 +52,15 @@ test "a number is used again after 9999, however soon" {
   expect state.hear(1, alarm, 1m) == :counted
 }
 
+test "at the limit a new report is refused, and a repeat is still known" {
+  var state = State {}
+  expect state.record(report("1234", 1, alarm, 0s), limit: 1) == :counted
+  expect state.record(report("1234", 2, restore, 0s), limit: 1) == :no_room
+  expect state.record(report("1234", 2, restore, 0s), limit: 1) == :no_room
+  expect state.record(report("1234", 1, alarm, 0s), limit: 1) == :repeat
+  expect state.report_count() == 1
+}
+
 test "evidence can't be changed or removed" {
   var before = State {}
   _ = before.hear(1, alarm, 0s)

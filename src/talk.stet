@@ -44,7 +44,7 @@ fn respond(chunk: [u8], policy: intake.Policy) -> Text? {
       }
 
       Console.line(describe(report, outcome))
-      ack
+      if outcome is :no_room { none } else { ack }
     }
     :link_test(ack) => ack
     :refuse(reason, reply) => {
@@ -57,5 +57,11 @@ fn respond(chunk: [u8], policy: intake.Policy) -> Text? {
 fn describe(report: intake.Report, outcome: Outcome) -> LogLine {
   zone = report.event.zone.zero_pad(3)
   code = report.event.code.zero_pad(4)
-  "account {report.account} zone {zone} code {code}: {outcome.name}"
+  what_happened: LogLine = match outcome {
+    :counted => "counted"
+    :repeat => "repeat"
+    :no_room => "not acknowledged, since the data folder has all the reports that it can hold"
+  }
+
+  "account {report.account} zone {zone} code {code}: {what_happened}"
 }
