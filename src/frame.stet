@@ -20,6 +20,12 @@ pub fn wrap(body: Str) -> Text {
 // Returns the body of the frame in `chunk`, which is all that arrived between two CRs. The frame
 // begins at the last LF, so that noise or a frame that was cut short doesn't spoil the next one.
 pub fn unwrap(chunk: [u8]) -> [u8] fails Damage {
+  // A frame is accepted exactly when its length and checksum are right.
+  claim succeeds == is_intact(chunk)
+  claim if succeeds {
+    chunk.find_last('\n') is some(at) and result == chunk[at + 9..]
+  }
+
   start = chunk.find_last('\n') else fail Damage.no_frame
   frame = chunk[start..]
   if frame.size < prefix_size { fail Damage.no_frame }
@@ -30,3 +36,11 @@ pub fn unwrap(chunk: [u8]) -> [u8] fails Damage {
 }
 
 fn hex_value(digits: [u8]) -> Int? { Int.of(try digits.parse_digits(16)) }
+
+pub spec fn is_intact(chunk: [u8]) -> Bool {
+  at = chunk.find_last('\n') else return false
+  if at + 9 > chunk.size { return false }
+  sum = chunk[at + 1..at + 5].parse_digits(16) else return false
+  length = chunk[at + 5..at + 9].parse_digits(16) else return false
+  length <= 0xFFF and length == chunk.size - (at + 9) and sum == checksum(chunk[at + 9..])
+}

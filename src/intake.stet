@@ -5,7 +5,8 @@ import ./ids { Account, Sequence }
 import ./message { Message }
 import ./timestamp
 
-pub data Policy { tolerance: Duration, allows_untimed: Bool }
+pub type Tolerance = Duration where it >= 1s, "must be at least 1s, since timestamps are in seconds"
+pub data Policy { tolerance: Tolerance, allows_untimed: Bool }
 
 // An event from a frame that passed every check. No other module can make one.
 pub type Report {
@@ -50,12 +51,24 @@ pub Refusal is Shown {
 
 // `chunk` is all that arrived between two CRs.
 pub fn decide(chunk: [u8], now: Moment, policy: Policy) -> Decision {
+  // A frame with a bad length or checksum is never evidence, and never gets a reply.
+  claim if not frame.is_intact(chunk) { result is :refuse(_, none) }
+
+  // Nor is a report from outside the tolerance ever evidence.
+  claim if result is :record(report, _) { is_timely(report.sent_at, now, policy.tolerance) }
+
   body = frame.unwrap(chunk) catch damage { return :refuse(:damaged(damage), none) }
   received = message.parse(body) else return :refuse(:bad_header, none)
   accept(received, now, policy) catch reason { :refuse(reason, reply_to(reason, received, now)) }
 }
 
 fn accept(received: Message, now: Moment, policy: Policy) -> Decision fails Refusal {
+  // A report's time is the one in its frame, unless there's none and the inspector allows that.
+  claim if succeeds and result is :record(report, _) {
+    received.content.cut(']').1 is some(stamp)
+      and if stamp == "" { policy.allows_untimed } else { timestamp.parse(stamp) == report.sent_at }
+  }
+
   if received.format is not "ADM-CID" | "NULL" { fail Refusal.other_format }
   (payload, some(trailer)) = received.content.cut(']') else fail Refusal.bad_payload
   if trailer.starts_with("[") { fail Refusal.extended_data }
@@ -81,9 +94,16 @@ fn accept(received: Message, now: Moment, policy: Policy) -> Decision fails Refu
 }
 
 fn check_timestamp(text: Str, now: Moment, tolerance: Duration) -> Moment fails Refusal {
+  // A timestamp that's within the tolerance is never refused.
+  claim succeeds == (timestamp.parse(text) is some(moment) and is_timely(moment, now, tolerance))
+
   sent_at = timestamp.parse(text) else fail Refusal.bad_timestamp
   if now - sent_at > tolerance or sent_at - now > tolerance { fail Refusal.outside_tolerance }
   sent_at
+}
+
+spec fn is_timely(sent_at: Moment, now: Moment, tolerance: Duration) -> Bool {
+  (sent_at.micros() - now.micros()).abs() <= tolerance.micros()
 }
 
 fn reply_to(reason: Refusal, received: Message, now: Moment) -> Text? {

@@ -8,7 +8,7 @@ import server/listener
 import server/saved_state
 import ./codes { Codes }
 import ./inspector
-import ./intake
+import ./intake { Tolerance }
 import ./plan { Plan }
 import ./results
 import ./state { database }
@@ -24,8 +24,6 @@ data Options is cli.Cli {
   tolerance: Tolerance = 40s,  // how far a timestamp may be from this machine's clock, either way
   allow_untimed: Bool,  // accept frames that have no timestamp
 }
-
-type Tolerance = Duration where it >= 1s, "must be at least 1s, since timestamps are in seconds"
 
 fn read_plan(list: Path, pairs: Codes) -> Plan {
   plan.parse(io.read_text(list), pairs) catch e {

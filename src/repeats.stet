@@ -15,6 +15,9 @@ pub data Sighting {
 
 // `earlier` is the newest of the reports that match `current`.
 pub fn is_repeat(earlier: Sighting, current: Sighting) -> Bool {
+  // An exact copy is a repeat, however late it comes.
+  claim if current.sent_at == earlier.sent_at { result }
+
   reports_between = current.reports_counted - earlier.reports_counted
 
   // A copy that was held up on the way.

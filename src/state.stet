@@ -35,6 +35,10 @@ pub State is saved_state.Stored {
 pub type Outcome = counted | repeat | no_room
 
 pub fn State.record(edit self, report: Report, limit: Size = max_reports) -> Outcome {
+  // Only a report that's counted adds to the evidence, and it adds one entry.
+  claim if result is not :counted { identical(@entries, old @entries) }
+  claim if result is :counted { @entries.size() == old @entries.size() + 1 }
+
   Report { account, sequence, event, sent_at } = report
   key = (account, sequence, event.code, event.partition, event.zone)
   reports_counted = @panels.get(account)?.reports_counted else 0
@@ -51,6 +55,16 @@ pub fn State.record(edit self, report: Report, limit: Size = max_reports) -> Out
   @panels.put(account, Panel { reports_counted: reports_counted + 1 })
   @sightings.put(key, Sighting { sent_at, reports_counted: reports_counted + 1 })
   :counted
+}
+
+// Nothing calls this. It's here for its claim: a report that has just been counted is a repeat
+// if it comes again, whatever its new timestamp.
+pub fn resend_is_a_repeat(edit state: State, first: Report, resend: Report) -> Bool {
+  require first.account == resend.account and first.sequence == resend.sequence
+  require first.event == resend.event
+  claim result
+
+  state.record(first) is not :counted or state.record(resend) is :repeat
 }
 
 pub fn State.report_count(self) -> Size { @entries.size() }

@@ -2,9 +2,10 @@
 import net
 import server/listener
 import server/rules
+import server/saved_state
 import ./frame
 import ./intake
-import ./state { database, Outcome }
+import ./state { database, Outcome, State }
 
 // This has room for a whole frame after one that lost its CR.
 const max_chunk_size = 2 * (frame.prefix_size + frame.max_body_size)
@@ -36,22 +37,32 @@ pub fn send_goodbye(_socket: net.Conn, _reason: listener.EndReason) {}
 
 // Returns the body of the reply. With none, the panel times out and sends the message again.
 fn respond(chunk: [u8], policy: intake.Policy) -> Text? {
-  match intake.decide(chunk, Clock.now(), policy) {
-    :record(report, ack) => {
-      outcome = database.change(rules.no_caller(), (state, _) => state.record(report)) catch e {
-        Log.line("can't save a report from {report.account}, so it wasn't acknowledged: {e}")
-        return none
-      }
+  // A report is acknowledged only if it was saved.
+  claim result is none or not (intake.decide returned :record(_, _)) or save returned true
 
-      Console.line(describe(report, outcome))
-      if outcome is :no_room { none } else { ack }
-    }
+  match intake.decide(chunk, Clock.now(), policy) {
+    :record(report, ack) => if save(report) { ack } else { none }
     :link_test(ack) => ack
     :refuse(reason, reply) => {
       Log.line("refused a frame: {reason}: {chunk.last_items(max_logged_size).utf8_lossy()}")
       reply
     }
   }
+}
+
+// Returns whether the report is on disk, from this copy or an earlier one.
+fn save(report: intake.Report) -> Bool {
+  claim if result {
+    saved_state.Database<State>.change<Outcome>(_, _) returned :counted | :repeat
+  }
+
+  outcome = database.change(rules.no_caller(), (state, _) => state.record(report)) catch e {
+    Log.line("can't save a report from {report.account}, so it wasn't acknowledged: {e}")
+    return false
+  }
+
+  Console.line(describe(report, outcome))
+  outcome is not :no_room
 }
 
 fn describe(report: intake.Report, outcome: Outcome) -> LogLine {
