@@ -13,8 +13,9 @@ pub data Sighting {
   reports_counted: Size,  // How many of the panel's reports had been counted by then.
 }
 
-// `earlier` is the newest of the reports that match `current`.
-pub fn is_repeat(earlier: Sighting, current: Sighting) -> Bool {
+// `earlier` is the newest of the reports that match `current`. `is_number_reused` says that the
+// panel has since given their sequence number to a different event.
+pub fn is_repeat(earlier: Sighting, current: Sighting, is_number_reused: Bool) -> Bool {
   // An exact copy is a repeat, however late it comes.
   claim if current.sent_at == earlier.sent_at { result }
 
@@ -25,6 +26,9 @@ pub fn is_repeat(earlier: Sighting, current: Sighting) -> Bool {
 
   // The panel is still waiting for its acknowledgment, which may take as long as an outage does.
   if reports_between == 0 { return true }
+
+  // The panel has finished with the earlier report. It has restarted, or never changes its number.
+  if is_number_reused { return false }
 
   current.sent_at - earlier.sent_at <= resend_window and reports_between < half_cycle
 }

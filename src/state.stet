@@ -1,7 +1,7 @@
 // The saved evidence: every report that was counted, under the device that it's about.
 import server/saved_state
 import server/store
-import ./contact_id { Partition }
+import ./contact_id { Event, Partition }
 import ./ids { Account, Code, DeviceId, Sequence, Zone }
 import ./intake { Report }
 import ./repeats { Sighting }
@@ -17,6 +17,8 @@ pub type State {
   entries: store.Table<(Account, Zone, Size), Entry> = store.Table(),
   panels: store.Table<Account, Panel> = store.Table(),
   sightings: store.Table<(Account, Sequence, Code, Partition, Zone), Sighting> = store.Table(),
+  // The event that each sequence number was last given to.
+  numbered: store.Table<(Account, Sequence), Event> = store.Table(),
 }
 
 pub State is store.Tables
@@ -42,9 +44,10 @@ pub fn State.record(edit self, report: Report, limit: Size = max_reports) -> Out
   Report { account, sequence, event, sent_at } = report
   key = (account, sequence, event.code, event.partition, event.zone)
   reports_counted = @panels.get(account)?.reports_counted else 0
+  is_number_reused = @numbered.get((account, sequence)) != event
 
   if @sightings.get(key) is some(earlier)
-      and repeats.is_repeat(earlier, Sighting { sent_at, reports_counted }) {
+      and repeats.is_repeat(earlier, Sighting { sent_at, reports_counted }, is_number_reused) {
     // Remember a renewed timestamp, so that a stray copy of this resend is known too.
     if sent_at > earlier.sent_at { @sightings.put(key, Sighting { ..earlier, sent_at }) }
     return :repeat
@@ -54,6 +57,7 @@ pub fn State.record(edit self, report: Report, limit: Size = max_reports) -> Out
   @entries.insert((account, event.zone, reports_counted), Entry { code: event.code, sent_at })
   @panels.put(account, Panel { reports_counted: reports_counted + 1 })
   @sightings.put(key, Sighting { sent_at, reports_counted: reports_counted + 1 })
+  @numbered.put((account, sequence), event)
   :counted
 }
 

@@ -46,6 +46,15 @@ test "a panel that restarts its numbering can trip the same device again" {
   expect state.hear(1, alarm, 302s) == :repeat
 }
 
+test "a panel that never changes its number can trip the same device again at once" {
+  var state = State {}
+  expect state.hear(0, alarm, 0s) == :counted
+  expect state.hear(0, restore, 1s) == :counted
+  expect state.hear(0, alarm, 0s) == :repeat
+  expect state.hear(0, alarm, 2s) == :counted
+  expect state.hear(0, alarm, 3s) == :repeat
+}
+
 test "a number is used again after 9999, however soon" {
   var state = State {}
   for sequence in 1..=9999 { expect state.hear(sequence, alarm, 0s) == :counted }
