@@ -9,7 +9,10 @@ The standard wasn't at hand, so the framing is written from memory and hasn't me
 - **Does a frame with no timestamp count?** DC-09 allows one, but it can't be shown to be within the
   tolerance. We refuse it unless the inspector says otherwise.
 - **What is a repeat?** A panel may put a new timestamp on a resend, and uses its sequence numbers
-  again after 9999 or a restart, so no rule can always tell a resend from a new event.
+  again after 9999 or a restart, so no rule can always tell a resend from a new event. Ours is
+  below. It takes a new event for a repeat if a restarted panel sends the same event under the same
+  number within five minutes, or as its very next report. It counts a resend twice if that has a new
+  timestamp and comes over five minutes late, from a panel that sent other reports meanwhile.
 
 ## Rules that must always hold
 1. A device never passes unless it has activated, and each activation has a later restore of its own.
@@ -18,3 +21,24 @@ The standard wasn't at hand, so the framing is written from memory and hasn't me
 4. A report that was acknowledged is never lost, even if the receiver crashes.
 5. A report counts only for its own account and zone.
 6. Every listed device is in the results, and so is every unlisted one that activated or restored.
+
+## Other rules
+- A report can be a repeat only if its account, sequence number, code, partition and zone match an
+  earlier one's. The connection, receiver and line don't matter. It's then a repeat if any of these holds:
+  - Its timestamp is no later than that of the newest copy.
+  - The panel has sent no other report since.
+  - It's within five minutes of the newest copy, the panel has sent under 5,000 reports since, and
+    none of those had the same number.
+- Reports with the same timestamp are taken to be in the order that they arrived.
+- With `--allow-untimed`, a report with no timestamp is given the time that it arrived.
+- A restore with nothing to restore is ignored. It isn't kept for a later activation.
+- A device that has passed goes back to unfinished if it activates again.
+- The partition plays no part in identifying a device.
+- An account's case doesn't matter, but its leading zeros do.
+- A report with a code that the inspector didn't give is acknowledged and saved, and affects no status.
+- It won't start if the list is empty or has a device twice, a code is used twice, or the tolerance
+  is under a second.
+- A data folder holds 250,000 reports. After that, new ones get no reply and the results say FULL.
+- A bad frame leaves the connection open. It's closed after 8,208 bytes with no CR, 30 s spent on one
+  frame, or an hour of silence.
+- Up to eight readers can fetch the results at once.
