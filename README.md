@@ -81,9 +81,10 @@ NOTES.md has the open questions, and the rule that tells a repeat from a new eve
 Proved:
 - Given a device's reports, it's judged passed exactly when it has activated and each activation has
   a later restore of its own, both in order of arrival and by timestamp. It's judged silent exactly
-  when it has sent none of the codes.
+  when it has sent none of the codes. Sorting the reports by timestamp is only tested.
 - A frame with a bad length or checksum is refused with no reply, and no report is accepted whose
-  timestamp is outside the tolerance. The CRC's arithmetic and the reading of fields are only tested.
+  timestamp is outside the tolerance. The CRC's arithmetic, the reading of fields, and that a good
+  report is accepted are only tested.
 - A report that has just been counted is a repeat if it comes again, and a repeat adds no evidence.
   Recognizing one that comes after other reports is only tested.
 - A report is acknowledged only after the store has said that it's counted or a repeat.
