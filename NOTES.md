@@ -41,4 +41,5 @@ The standard wasn't at hand, so the framing is written from memory and hasn't me
 - A data folder holds 250,000 reports. After that, new ones get no reply and the results say FULL.
 - A bad frame leaves the connection open. It's closed after 8,208 bytes with no CR, 30 s spent on one
   frame, or an hour of silence.
+- When the machine is busy, a panel that connects waits its turn, however long that takes.
 - Up to eight readers can fetch the results at once.

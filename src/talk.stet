@@ -17,6 +17,7 @@ pub const options: listener.Options = listener.Options {
   idle_timeout: 1h,
   evict_when_full: :any_idle,
   request_read_timeout: 30s,
+  accept_queue_timeout: forever,  // On a busy machine a panel waits its turn, and isn't dropped.
   shutdown_timeout: 4s,
   files_per_connection: 0,
 }
