@@ -7,8 +7,12 @@ import ./intake { Report }
 import ./repeats { Sighting }
 import ./verdict { Entry }
 
+part proofs/filing
+
 // This is room for 10,000 devices to be tested a dozen times each.
 pub const max_reports = 250_000
+
+type EntryKey = (Account, Zone, Size)
 
 data Panel { reports_counted: Size }
 
@@ -30,8 +34,37 @@ pub fn State.new() -> State { State {} }
 pub State is saved_state.Stored {
   fn rules(before: State, after: State, edit tx: saved_state.Tx) {
     is_kept = after.entries.all_old_rows(before.entries, _ => false)
-    tx.guard_rule("evidence is never changed or removed", is_kept)
+    kept_evidence = tx.keeps_rule("evidence is never changed or removed", is_kept)
+    proved require kept_evidence
+
+    if not tx.skips_proof {
+      proved require if before.is_valid() { after.is_valid() }
+    }
   }
+}
+
+// Each of a panel's entries has a lower number than its next will get, so that one is filed last.
+pub spec fn State.is_valid(self) -> Bool {
+  every key: EntryKey {
+    if @entries.row(key) is not none { key.2 < @counted_from(key.0) }
+  }
+}
+
+pub proof fn new_state_is_valid() { claim State {}.is_valid() }
+
+spec fn State.counted_from(self, account: Account) -> Int {
+  @panels.row(account)?.reports_counted else 0
+}
+
+// The entries that are filed under a device, in the order of their numbers.
+pub spec fn State.filed_under(self, device: DeviceId) -> [Entry] {
+  opaque
+  @rows_under(device).map(row => row.1)
+}
+
+spec fn State.rows_under(self, device: DeviceId) -> [(EntryKey, Entry)] {
+  opaque
+  @entries.entries().filter(row => row.0.0 == device.account and row.0.1 == device.zone)
 }
 
 pub type Outcome = counted | repeat | no_room
@@ -40,6 +73,23 @@ pub fn State.record(edit self, report: Report, limit: Size = max_reports) -> Out
   // Only a report that's counted adds to the evidence, and it adds one entry.
   claim if result is not :counted { identical(@entries, old @entries) }
   claim if result is :counted { @entries.size() == old @entries.size() + 1 }
+
+  // That entry has the report's code and time, and comes last in its own device's history. No other
+  // device's history changes.
+  claim if (old self).is_valid() {
+    own = DeviceId { account: report.account, zone: report.event.zone }
+    added = Entry { code: report.event.code, sent_at: report.sent_at }
+    every device: DeviceId {
+      if result is :counted and device == own {
+        @filed_under(device) == (old self).filed_under(device) + [added]
+      } else {
+        @filed_under(device) == (old self).filed_under(device)
+      }
+    }
+  }
+
+  // A report is turned away only at the limit, which is never exceeded.
+  claim if old @entries.size() < limit { result is not :no_room } else { result is not :counted }
 
   Report { account, sequence, event, sent_at } = report
   key = (account, sequence, event.code, event.partition, event.zone)
@@ -50,14 +100,17 @@ pub fn State.record(edit self, report: Report, limit: Size = max_reports) -> Out
       and repeats.is_repeat(earlier, Sighting { sent_at, reports_counted }, is_number_reused) {
     // Remember a renewed timestamp, so that a stray copy of this resend is known too.
     if sent_at > earlier.sent_at { @sightings.put(key, Sighting { ..earlier, sent_at }) }
+    proof same_entries_same_filing(old self, self)
     return :repeat
   }
 
   if @entries.size() >= limit { return :no_room }
-  @entries.insert((account, event.zone, reports_counted), Entry { code: event.code, sent_at })
+  entry = Entry { code: event.code, sent_at }
+  @entries.insert((account, event.zone, reports_counted), entry)
   @panels.put(account, Panel { reports_counted: reports_counted + 1 })
   @sightings.put(key, Sighting { sent_at, reports_counted: reports_counted + 1 })
   @numbered.put((account, sequence), event)
+  proof filed_last(old self, self, (account, event.zone, reports_counted), entry)
   :counted
 }
 
@@ -75,17 +128,31 @@ pub fn State.report_count(self) -> Size { @entries.size() }
 
 // A device's reports, in the order that they arrived.
 pub fn State.history(self, device: DeviceId) -> List<Entry> {
-  @entries.all().under((device.account, device.zone)).values()
+  claim result == @filed_under(device)
+
+  rows = @entries.all().under((device.account, device.zone)).to_list()
+  proof only_one_listing(self, device, rows)
+  rows.map(row => row.1)
 }
 
 // Every device that has a report, by account and then by zone.
 pub fn State.devices(self) -> List<DeviceId> {
+  claim every device: DeviceId { result.has(device) == (@filed_under(device).size > 0) }
+
   var devices = List<DeviceId>()
   for row in @entries.all() {
+    invariant every device in devices { @has_row_for(device) }
+    invariant every key: EntryKey {
+      if @entries.row(key) is not none and _rest.rows_left().get(key) is none {
+        devices.has(DeviceId { account: key.0, zone: key.1 })
+      }
+    }
+
     (account, zone, _) = row.key()
     device = DeviceId { account, zone }
     if devices.last() != device { devices.push(device) }
   }
 
+  proof filed_just_if_it_has_a_row(self)
   devices
 }

@@ -70,6 +70,27 @@ test "at the limit a new report is refused, and a repeat is still known" {
   expect state.report_count() == 1
 }
 
+// The proofs take the store's word for the order of its keys, so this goes past 9, 99 and 255.
+test "a device's history has its own reports, in the order that they arrived" {
+  devices = [
+    DeviceId { account: "123", zone: 1 },
+    DeviceId { account: "123", zone: 10 },
+    DeviceId { account: "1230", zone: 1 },
+  ]
+  var state = State {}
+  for at in 0..900 {
+    DeviceId { account, zone } = devices[at % 3]
+    event = "{at.zero_pad(4)} 01 {zone.zero_pad(3)}"
+    expect state.hear(at, event, 1h - 1s * at, account) == :counted
+  }
+
+  expect state.devices() == devices
+  for first, device in devices {
+    expect state.history(device).map(entry => Int(entry.code))
+      == List.filled_by(300, at => first + 3 * at)
+  }
+}
+
 test "evidence can't be changed or removed" {
   var before = State {}
   _ = before.hear(1, alarm, 0s)
