@@ -10,7 +10,10 @@ import ./verdict { Entry }
 // In the order that they're shown, which puts what needs the inspector's attention first.
 type Standing = unfinished | silent | unlisted | passed
 
-data Row { standing: Standing, cells: List<Text> }
+type Row { device: DeviceId, standing: Standing, cells: List<Text> }
+  // What the inspector reads is this device's account and zone, and this standing.
+  claim @cells.size == headings.size and @cells[0] == @standing.name
+  claim @cells[1] == @device.account and @cells[2] == @device.zone.zero_pad(3)
 
 const headings: List<Text> = [
   "STATUS", "ACCOUNT", "ZONE", "LABEL", "ACTIVATIONS", "RESTORES", "LAST HEARD", "NOTE",
@@ -20,12 +23,18 @@ const full_warning =
   "FULL: new reports are refused, so a device that passed may be in alarm again\n"
 
 pub fn format(evidence: State, walk: Plan) -> Text {
+  // The table has the rows of `make_rows`, and no others.
+  claim unicode.format_table called
+  claim before unicode.format_table(shown, _) {
+    shown == [headings] + make_rows(evidence, walk).map(row => row.cells)
+  }
+
   rows = make_rows(evidence, walk)
   summary = "{count(rows, :passed)} of {walk.labels.size} passed, "
     + "{count(rows, :unfinished)} unfinished, {count(rows, :silent)} silent, "
     + "{count(rows, :unlisted)} unlisted"
   var lines: List<List<Text>> = [headings]
-  lines.append(rows.sorted_by(row => Int(row.standing)).map(row => row.cells))
+  lines.append(rows.map(row => row.cells))
   warning = if evidence.report_count() >= state.max_reports { full_warning } else { "" }
   "{summary}\n{warning}\n{unicode.format_table(lines, [])}"
 }
@@ -33,8 +42,25 @@ pub fn format(evidence: State, walk: Plan) -> Text {
 fn count(rows: [Row], standing: Standing) -> Size { rows.count(row => row.standing == standing) }
 
 fn make_rows(evidence: State, walk: Plan) -> List<Row> {
+  // Every listed device has a row, and so does any other that has activated or restored.
+  claim every device, _ in walk.labels { has_row(result, device) }
+  claim every device: DeviceId {
+    verdict.status(evidence.history(device), walk.codes) is :silent or has_row(result, device)
+  }
+
+  // A row gives the verdict on its own device's history, and only a listed device can pass.
+  claim every row in result {
+    is_right(row, walk, verdict.status(evidence.history(row.device), walk.codes))
+  }
+
   var rows = List<Row>()
   for device, label in walk.labels {
+    invariant every row in rows {
+      is_right(row, walk, verdict.status(evidence.history(row.device), walk.codes))
+    }
+
+    invariant every listed, _ in walk.labels { _rest.has(listed) or has_row(rows, listed) }
+
     history = evidence.history(device)
     standing: Standing = match verdict.status(history, walk.codes) {
       :passed => :passed
@@ -45,7 +71,17 @@ fn make_rows(evidence: State, walk: Plan) -> List<Row> {
     rows.push(make_row(standing, device, label, history, walk.codes))
   }
 
-  for device in evidence.devices() {
+  heard = evidence.devices()
+  for at, device in heard {
+    invariant every row in rows {
+      is_right(row, walk, verdict.status(evidence.history(row.device), walk.codes))
+    }
+
+    invariant every listed, _ in walk.labels { has_row(rows, listed) }
+    invariant every done in heard[..at] {
+      verdict.status(evidence.history(done), walk.codes) is :silent or has_row(rows, done)
+    }
+
     if walk.labels.has(device) { continue }
     history = evidence.history(device)
 
@@ -54,7 +90,21 @@ fn make_rows(evidence: State, walk: Plan) -> List<Row> {
     rows.push(make_row(:unlisted, device, "", history, walk.codes))
   }
 
-  rows
+  rows.sorted_by(row => Int(row.standing))
+}
+
+spec fn has_row(rows: [Row], device: DeviceId) -> Bool {
+  any row in rows { row.device == device }
+}
+
+spec fn is_right(row: Row, walk: Plan, status: verdict.Status) -> Bool {
+  is_listed = walk.labels.has(row.device)
+  match row.standing {
+    :passed => is_listed and status is :passed
+    :unfinished => is_listed and status is :unfinished
+    :silent => is_listed and status is :silent
+    :unlisted => not is_listed and status is not :silent
+  }
 }
 
 fn make_row(
@@ -64,6 +114,8 @@ fn make_row(
   history: [Entry],
   pairs: Codes,
 ) -> Row {
+  claim result.device == device and result.standing == standing
+
   activations = history.count(entry => codes.is_activation(entry.code, pairs))
   restores = history.count(entry => codes.is_restore(entry.code, pairs))
   last_heard = if history.last() is some(entry) { to_the_second(entry.sent_at) } else { "-" }
@@ -77,7 +129,7 @@ fn make_row(
     last_heard,
     note(history, pairs),
   ]
-  Row { standing, cells }
+  Row { device, standing, cells }
 }
 
 fn to_the_second(moment: Moment) -> Text { time.Timestamp.of(moment).format_fixed(0) }

@@ -49,7 +49,12 @@ pub fn restores_owed(history: [Entry], pair: CodePair) -> Size {
 }
 
 // Reports from the same second stay in the order that they arrived.
-fn by_timestamp(history: [Entry]) -> List<Entry> { history.sorted_by(entry => entry.sent_at) }
+fn by_timestamp(history: [Entry]) -> List<Entry> {
+  claim result.sorted((a, b) => a.sent_at < b.sent_at)
+  claim keeps_ties(result, history, (a, b) => a.sent_at < b.sent_at)
+
+  history.sorted_by(entry => entry.sent_at)
+}
 
 fn count_unrestored(entries: [Entry], pair: CodePair) -> Size {
   claim (result == 0) == is_restored(entries, pair)
