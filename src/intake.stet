@@ -57,6 +57,33 @@ pub fn decide(chunk: [u8], now: Moment, policy: Policy) -> Decision {
   // Nor is a report from outside the tolerance ever evidence.
   claim if result is :record(report, _) { is_timely(report.sent_at, now, policy.tolerance) }
 
+  // A report has its own frame's account, number, event and time, and is given that frame's ACK.
+  claim if result is :record(report, ack) {
+    message.parse(frame.unwrap(chunk)) is some(sent)
+      and ack == sent.ack()
+      and report.account == sent.account
+      and report.sequence == sent.sequence
+      and sent.format == "ADM-CID"
+      and sent.content.cut(']') is (payload, some(stamp))
+      and contact_id.parse(payload, sent.account) == report.event
+      and if stamp == "" {
+        policy.allows_untimed and report.sent_at == now
+      } else {
+        timestamp.parse(stamp) == report.sent_at
+      }
+  }
+
+  // A readable report that's intact and on time is never refused.
+  claim if frame.is_intact(chunk)
+      and message.parse(frame.unwrap(chunk)) is some(sent)
+      and sent.format == "ADM-CID"
+      and sent.content.cut(']') is (payload, some(stamp))
+      and contact_id.parse(payload, sent.account) is not none
+      and timestamp.parse(stamp) is some(moment)
+      and is_timely(moment, now, policy.tolerance) {
+    result is :record(_, _)
+  }
+
   body = frame.unwrap(chunk) catch damage { return :refuse(:damaged(damage), none) }
   received = message.parse(body) else return :refuse(:bad_header, none)
   accept(received, now, policy) catch reason { :refuse(reason, reply_to(reason, received, now)) }

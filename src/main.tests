@@ -105,6 +105,28 @@ test "a damaged frame gets no reply, and doesn't spoil the next" {
   })
 }
 
+test "link tests and unsupported messages are answered, and aren't evidence" {
+  with_server(() => {
+    expect send("panel", frame.wrap(`"NULL"0001L0#1234[#1234|1110 01 001]`)) == ack(1)
+    expect send("panel", frame.wrap(`"SIA-DCS"0002L0#1234[#1234|1110 01 001]`))
+      == frame.wrap(`"DUH"0002L0#1234[]`)
+    expect saved_count() == 0
+  })
+}
+
+test "the inspector's tolerance and --allow-untimed decide what counts" {
+  (flags, counts_untimed, counts_late) =
+    each(("", false, false), ("--allow-untimed", true, false), ("--tolerance 2m", false, true))
+  settings = "{arguments} {flags}".words().list()
+  scenarios.run(main, settings: settings, files: [("list.csv", list.bytes)], () => {
+    untimed = frame.wrap(`"ADM-CID"0001L0#1234[#1234|1110 01 001]`)
+    expect (send("panel", untimed) == ack(1)) == counts_untimed
+    expect (send("panel", report(2, "1110 01 002", clock_error: -110s)) == ack(2)) == counts_late
+    expect send("panel", report(3, "1110 01 002", clock_error: -125s)).contains("NAK")
+    expect saved_count() == [counts_untimed, counts_late].count(counts => counts)
+  })
+}
+
 test "a report that can't be saved isn't acknowledged" {
   with_server(() => {
     set_disk_fault(:full)

@@ -23,10 +23,21 @@ pub const options: listener.Options = listener.Options {
 }
 
 pub fn handle_connection(edit connection: listener.Connection, policy: intake.Policy) {
+  // A panel is sent only the reply to its latest frame, and is sent each before the next is read.
+  claim before listener.Connection.send(_, sent) {
+    last respond returned some(reply) and sent == frame.wrap(reply)
+  }
+
+  claim before listener.Connection.read_until(_, _, _) {
+    after respond(_, _, _) returned some(_) {
+      listener.Connection.send called and listener.Connection.flush called
+    }
+  }
+
   loop {
     connection.mark_idle()  // A shutdown doesn't wait for a connection that is between frames.
     chunk = connection.read_until('\r', max_chunk_size)
-    if respond(chunk, policy) is some(reply) {
+    if respond(chunk, Clock.now(), policy) is some(reply) {
       connection.send(frame.wrap(reply))
       connection.flush()
     }
@@ -37,11 +48,29 @@ pub fn handle_connection(edit connection: listener.Connection, policy: intake.Po
 pub fn send_goodbye(_socket: net.Conn, _reason: listener.EndReason) {}
 
 // Returns the body of the reply. With none, the panel times out and sends the message again.
-fn respond(chunk: [u8], policy: intake.Policy) -> Text? {
-  // A report is acknowledged only if it was saved.
-  claim result is none or not (intake.decide returned :record(_, _)) or save returned true
+fn respond(chunk: [u8], now: Moment, policy: intake.Policy) -> Text? {
+  claim intake.decide.calls.size == 1
+  claim before intake.decide(judged, time, used) {
+    judged == chunk and time == now and used == policy
+  }
 
-  match intake.decide(chunk, Clock.now(), policy) {
+  // Nothing is saved but the report in that frame.
+  claim before save(saved) {
+    last intake.decide returned :record(report, _) and saved == report
+  }
+
+  // Every report is offered to the store, and gets its acknowledgment exactly when it's saved.
+  claim last intake.decide returned decision and match decision {
+    :record(_, ack) => if save returned true {
+      result == ack
+    } else {
+      save returned false and result is none
+    }
+    :link_test(ack) => result == ack
+    :refuse(_, reply) => result == reply
+  }
+
+  match intake.decide(chunk, now, policy) {
     :record(report, ack) => if save(report) { ack } else { none }
     :link_test(ack) => ack
     :refuse(reason, reply) => {
@@ -53,11 +82,22 @@ fn respond(chunk: [u8], policy: intake.Policy) -> Text? {
 
 // Returns whether the report is on disk, from this copy or an earlier one.
 fn save(report: intake.Report) -> Bool {
-  claim if result {
-    saved_state.Database<State>.change<Outcome>(_, _) returned :counted | :repeat
+  // A repeat is acknowledged just as a new report is, and nothing else is.
+  claim saved_state.Database.change.calls.size == 1
+  claim result == (saved_state.Database<State>.change<Outcome>(_, _) returned :counted | :repeat)
+
+  // What the store says is what `record` said of this report.
+  claim before State.record(_, recorded, limit) {
+    recorded == report and limit == state.max_reports
   }
 
-  outcome = database.change(rules.no_caller(), (state, _) => state.record(report)) catch e {
+  claim if result { State.record returned :counted | :repeat }
+
+  outcome = database.change(rules.no_caller(), (evidence, _) => {
+    claim last State.record returned recorded and result == recorded
+
+    evidence.record(report)
+  }) catch e {
     Log.line("can't save a report from {report.account}, so it wasn't acknowledged: {e}")
     return false
   }
