@@ -7,7 +7,7 @@ import ./intake { Report }
 import ./repeats { Sighting }
 import ./verdict { Entry }
 
-part proofs/filing
+part proofs/filing, proofs/resends
 
 // This is room for 10,000 devices to be tested a dozen times each.
 pub const max_reports = 250_000
@@ -112,16 +112,6 @@ pub fn State.record(edit self, report: Report, limit: Size = max_reports) -> Out
   @numbered.put((account, sequence), event)
   proof filed_last(old self, self, (account, event.zone, reports_counted), entry)
   :counted
-}
-
-// Nothing calls this. It's here for its claim: a report that has just been counted is a repeat
-// if it comes again, whatever its new timestamp.
-pub fn resend_is_a_repeat(edit state: State, first: Report, resend: Report) -> Bool {
-  require first.account == resend.account and first.sequence == resend.sequence
-  require first.event == resend.event
-  claim result
-
-  state.record(first) is not :counted or state.record(resend) is :repeat
 }
 
 pub fn State.report_count(self) -> Size { @entries.size() }

@@ -61,6 +61,13 @@ test "a number is used again after 9999, however soon" {
   expect state.hear(1, alarm, 1m) == :counted
 }
 
+test "a resend with a new timestamp is known after 4,999 other reports, and not after 5,000" {
+  (between, outcome) = each((4_999, Outcome.repeat), (5_000, Outcome.counted))
+  var state = State {}
+  for sequence in 0..=between { expect state.hear(sequence, alarm, 0s) == :counted }
+  expect state.hear(0, alarm, 1m) == outcome
+}
+
 test "at the limit a new report is refused, and a repeat is still known" {
   var state = State {}
   expect state.record(report("1234", 1, alarm, 0s), limit: 1) == :counted
