@@ -11,13 +11,19 @@ The standard wasn't at hand, so the framing is written from memory and hasn't me
 - **What is a repeat?** A panel may put a new timestamp on a resend, and uses its sequence numbers
   again after 9999 or a restart, so no rule can always tell a resend from a new event. Ours is
   below. It takes a new event for a repeat if a restarted panel sends the same event under the same
-  number within five minutes, or as its very next report. It counts a resend twice if that has a new
-  timestamp and comes over five minutes late, from a panel that sent other reports meanwhile.
+  number within five minutes, or as its very next report, which could leave a tripped device passed.
+  It counts a resend twice if that has a new timestamp and comes over five minutes late, from a panel
+  that sent other reports meanwhile.
+- **Should a report that may be such a late resend clear an alarm?** It looks just like a new event
+  from a restarted panel. We take the safer reading, that a device has to pass both with and without
+  it. So a real restore leaves a new alarm unfinished if a restarted panel happens to give it the
+  number that it last gave the same restore.
 
 ## Rules that must always hold
 1. A device never passes unless it has activated, and each activation has a later restore of its own.
 2. A frame with a bad length or checksum, or a timestamp outside the tolerance, is never evidence.
-3. A resent report is acknowledged again, and counted once.
+3. A resent report is acknowledged again, and counted once. If it's too late to be told from a new
+   event, it still never clears an alarm that was surely new.
 4. A report that was acknowledged is never lost, even if the receiver crashes.
 5. A report counts only for its own account and zone.
 6. Every listed device is in the results, and so is every unlisted one that activated or restored.
@@ -29,6 +35,9 @@ The standard wasn't at hand, so the framing is written from memory and hasn't me
   - The panel has sent no other report since.
   - It's within five minutes of the newest copy, the panel has sent under 5,000 reports since, and
     none of those had the same number.
+- A matching report that isn't a repeat is counted. Unless the panel has since given its number to a
+  different event, it's marked as a possible resend, and the device's row says so while a restore is
+  owed. Reports that were saved before there was such a mark don't have it.
 - Reports with the same timestamp are taken to be in the order that they arrived.
 - With `--allow-untimed`, a report with no timestamp is given the time that it arrived.
 - A restore with nothing to restore is ignored. It isn't kept for a later activation.

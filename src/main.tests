@@ -2,7 +2,7 @@
 import tasks
 import server/scenarios {
   checkpoint, close, connect_to, power_loss, run_command, send_sigterm, set_disk_fault, start,
-  stored_rows, write_bytes,
+  stored_rows, wait, write_bytes,
 }
 import ./frame
 import ./timestamp
@@ -196,5 +196,22 @@ test "it won't start with a bad list, codes or tolerance" {
   scenarios.run(main, autostart: false, files: files, () => {
     outcome = run_command(mistake)
     expect outcome.exit_code == 2 and outcome.stderr.contains(complaint)
+  })
+}
+
+test "a restore that's resent long after the next alarm doesn't pass the device" {
+  with_server(() => {
+    expect send("panel", report(1, "1110 01 001")) == ack(1)
+    expect send("panel", report(2, "3110 01 001")) == ack(2)
+    expect send("panel", report(3, "1110 01 001")) == ack(3)
+    wait(each(1m, 6m, 3h))
+    power_loss()
+    start([])
+
+    expect send("again", report(2, "3110 01 001")) == ack(2)
+    expect summary() == "0 of 2 passed, 1 unfinished, 1 silent, 0 unlisted"
+
+    expect send("again", report(4, "3110 01 001")) == ack(4)
+    expect summary() == "1 of 2 passed, 0 unfinished, 1 silent, 0 unlisted"
   })
 }

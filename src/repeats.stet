@@ -1,6 +1,7 @@
 // Tells a resend from a new event. Two reports can be the same only if their account, sequence
 // number and event all match. Even then they may not be, since a panel uses its numbers again after
 // 9999 or a restart. Nor does a different timestamp settle it, as a panel may renew it to resend.
+// A match that's too late to be called a repeat is counted, but marked (`Entry.may_be_resend`).
 
 // How long a panel that has gone on to other reports may still resend an earlier one.
 const resend_window = 5m

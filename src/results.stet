@@ -142,7 +142,16 @@ fn note(history: [Entry], pairs: Codes) -> Text {
     if missing > 0 { owed.push("{missing} x {pair.restore.zero_pad(4)}") }
   }
 
-  if not owed.is_empty() { return "needs restore {owed.join(", ")}" }
+  if not owed.is_empty() {
+    doubt = if history.any(entry => entry.may_be_resend) {
+      " (a report may be a resend)"
+    } else {
+      ""
+    }
+
+    return "needs restore {owed.join(", ")}{doubt}"
+  }
+
   if history.any(entry => codes.is_activation(entry.code, pairs)) { return "" }
   if history.any(entry => codes.is_restore(entry.code, pairs)) {
     return "restored, but never activated"

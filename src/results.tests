@@ -39,6 +39,28 @@ test "the table shows each kind of device, with the passes last" {
     """
 }
 
+// Zone 1's row, after panel 1234 sends these sequence numbers and codes, ten minutes apart.
+fn row_after(sent: [(Int, Int)]) -> Text {
+  var evidence = State.new()
+  for at, (sequence, code) in sent {
+    _ = evidence.record(report("1234", sequence, "{code} 01 001", 10m * at))
+  }
+
+  format(evidence, plan.parse("account,zone\n1234,1\n", pairs)).lines()[3]
+}
+
+test "a late resend leaves a device unfinished, and its row says why" {
+  row = row_after([(1, 1110), (2, 3110), (3, 1110), (2, 3110)])
+  expect row.starts_with("unfinished")
+  expect row.ends_with("needs restore 1 x 3110 (a report may be a resend)")
+}
+
+test "a panel that starts its numbers again, or never changes them, can pass a device again" {
+  expect row_after([(1, 1110), (2, 3110), (1, 1110)]).starts_with("unfinished")
+  expect row_after([(1, 1110), (2, 3110), (1, 1110), (2, 3110)]).starts_with("passed")
+  expect row_after([(0, 3110), (0, 1110), (0, 3110)]).starts_with("passed")
+}
+
 type Bit = Int where 0 <= it <= 1
 type Step = trip(panel: Bit, zone: Bit) | restore(panel: Bit, zone: Bit) | resend(which: u8)
 data Tally { trips: Int = 0, open: Int = 0 }
@@ -85,4 +107,38 @@ test "any walk, with resends, agrees with a tally of what the inspector did" (st
   results = format(evidence, plan.parse("account,zone\n123,0\n1234,0\n", pairs))
   shown = results.lines()[3..].map(line => line.words().list()[..3].join(" "))
   expect shown.sorted() == expected.sorted()
+}
+
+type LateStep = trip | restore | resend(which: u8) | pause
+
+test "however late its resends are, a device that's in alarm isn't passed" (steps: List<LateStep>) {
+  walk = plan.parse("account,zone\n1234,1\n", pairs)
+  var evidence = State.new(), sent = List<(Int, Text)>(), now = 0s, open = 0
+  for at, step in steps.first_items(10_000) {  // Each needs a sequence number of its own.
+    now += 1s
+    match step {
+      :trip => {
+        open += 1
+        sent.push((at, "1110 01 001"))
+      }
+      :restore => {
+        if open > 0 { open -= 1 }
+        sent.push((at, "3110 01 001"))
+      }
+      :resend(which) => {
+        if sent.is_empty() { continue }
+        sent.push(sent[Int(which) % sent.size])
+      }
+      :pause => {
+        now += 10m
+        continue
+      }
+    }
+
+    (sequence, event) = sent[sent.size - 1]
+    _ = evidence.record(report("1234", sequence, event, now))
+    if open > 0 {
+      expect format(evidence, walk).starts_with("0 of 1 passed, 1 unfinished")
+    }
+  }
 }

@@ -78,7 +78,12 @@ pub fn State.record(edit self, report: Report, limit: Size = max_reports) -> Out
   // device's history changes.
   claim if (old self).is_valid() {
     own = DeviceId { account: report.account, zone: report.event.zone }
-    added = Entry { code: report.event.code, sent_at: report.sent_at }
+    added = Entry {
+      code: report.event.code,
+      sent_at: report.sent_at,
+      may_be_resend: (old self).numbered.row((report.account, report.sequence)) == report.event,
+    }
+
     every device: DeviceId {
       if result is :counted and device == own {
         @filed_under(device) == (old self).filed_under(device) + [added]
@@ -105,7 +110,7 @@ pub fn State.record(edit self, report: Report, limit: Size = max_reports) -> Out
   }
 
   if @entries.size() >= limit { return :no_room }
-  entry = Entry { code: event.code, sent_at }
+  entry = Entry { code: event.code, sent_at, may_be_resend: not is_number_reused }
   @entries.insert((account, event.zone, reports_counted), entry)
   @panels.put(account, Panel { reports_counted: reports_counted + 1 })
   @sightings.put(key, Sighting { sent_at, reports_counted: reports_counted + 1 })

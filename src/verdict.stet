@@ -2,7 +2,13 @@
 import ./codes { CodePair, Codes }
 import ./ids { Code }
 
-pub data Entry { code: Code, sent_at: Moment }
+pub data Entry {
+  code: Code,
+  sent_at: Moment,
+  // The panel last used this report's number for the same event. So it's either a very late resend,
+  // or a new event from a panel that has started its numbers again.
+  may_be_resend: Bool = false,
+}
 
 pub type Status = passed | unfinished | silent
 
@@ -12,10 +18,7 @@ pub fn status(history: [Entry], pairs: Codes) -> Status {
   claim (result is :passed)
     == ((any entry in history {
       any pair in pairs { entry.code == pair.activation }
-    })
-      and every pair in pairs {
-        is_restored(history, pair) and is_restored(by_timestamp(history), pair)
-      })
+    }) and every pair in pairs { is_restored_either_way(history, pair) })
 
   // It's silent exactly when it has sent none of the inspector's codes.
   claim (result is :silent) == every entry in history {
@@ -31,6 +34,29 @@ pub fn status(history: [Entry], pairs: Codes) -> Status {
     }
   }
 
+  // Nor is an alarm that was surely new ever cleared by what may be a resend of an old restore.
+  claim if result is :passed {
+    every pair in pairs {
+      every at in 0..history.size {
+        if history[at].code == pair.activation and not history[at].may_be_resend {
+          any later in history[at..] { later.code == pair.restore and not later.may_be_resend }
+        }
+      }
+    }
+  } by {
+    prove every pair in pairs {
+      every at in 0..history.size {
+        if is_restored(surely_new(history), pair)
+            and history[at].code == pair.activation
+            and not history[at].may_be_resend {
+          any later in history[at..] { later.code == pair.restore and not later.may_be_resend }
+        }
+      }
+    } by {
+      sure_alarm_has_sure_restore(history, surely_new(history), pair, at)
+    }
+  }
+
   if history.any(entry => codes.is_activation(entry.code, pairs)) {
     if pairs.all(pair => restores_owed(history, pair) == 0) { :passed } else { :unfinished }
   } else if history.any(entry => codes.is_restore(entry.code, pairs)) {
@@ -40,9 +66,24 @@ pub fn status(history: [Entry], pairs: Codes) -> Status {
   }
 }
 
+// There's no telling whether a possible resend is a new event, so a device has to pass either way.
+pub fn restores_owed(history: [Entry], pair: CodePair) -> Size {
+  claim (result == 0) == is_restored_either_way(history, pair)
+
+  owed = owed_in_either_order(history, pair)
+  if history.all(entry => not entry.may_be_resend) {
+    proof filter_all(history, entry => not entry.may_be_resend)
+    return owed
+  }
+
+  max(owed, owed_in_either_order(surely_new(history), pair))
+}
+
+fn surely_new(history: [Entry]) -> List<Entry> { history.filter(entry => not entry.may_be_resend) }
+
 // A restore has to follow its activation both as they arrived and by their timestamps. An old
 // restore may be held up on the way, and a panel's clock may be set back.
-pub fn restores_owed(history: [Entry], pair: CodePair) -> Size {
+fn owed_in_either_order(history: [Entry], pair: CodePair) -> Size {
   claim (result == 0) == (is_restored(history, pair) and is_restored(by_timestamp(history), pair))
 
   max(count_unrestored(history, pair), count_unrestored(by_timestamp(history), pair))
@@ -73,6 +114,31 @@ fn count_unrestored(entries: [Entry], pair: CodePair) -> Size {
   }
 
   unrestored
+}
+
+proof fn sure_alarm_has_sure_restore(history: [Entry], sure: [Entry], pair: CodePair, at: Int) {
+  require sure == history.filter(entry => not entry.may_be_resend), is_restored(sure, pair)
+  require 0 <= at < history.size, history[at].code == pair.activation, not history[at].may_be_resend
+  claim any later in history[at..] { later.code == pair.restore and not later.may_be_resend }
+
+  earlier = history[..at].filter(entry => not entry.may_be_resend)
+  rest = history[at..].filter(entry => not entry.may_be_resend)
+  filter_join(history[..at], history[at..], entry => not entry.may_be_resend)
+  prove sure == earlier + rest
+  prove sure[earlier.size..] == rest
+  prove rest.has(history[at])
+  prove count_code(rest, pair.activation) > 0
+  prove surplus(rest, pair) >= 0
+  prove any later in rest { later.code == pair.restore }
+}
+
+// In order of arrival and by timestamp, and both with and without the possible resends.
+spec fn is_restored_either_way(history: [Entry], pair: CodePair) -> Bool {
+  sure = history.filter(entry => not entry.may_be_resend)
+  is_restored(history, pair)
+    and is_restored(by_timestamp(history), pair)
+    and is_restored(sure, pair)
+    and is_restored(by_timestamp(sure), pair)
 }
 
 // Each activation can be given a later restore of its own just when, from any report on, there are

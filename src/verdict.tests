@@ -34,6 +34,19 @@ test "a restore has to be later by its timestamp, and by its arrival" {
     == :passed
 }
 
+test "a device has to pass both with and without the reports that may be resends" {
+  alarm = entry(1110, 0)
+  restore = entry(3110, 0)
+  maybe_alarm = Entry { ..alarm, may_be_resend: true }
+  maybe_restore = Entry { ..restore, may_be_resend: true }
+  expect status([alarm, restore, alarm, maybe_restore], pairs) == :unfinished
+  expect status([alarm, restore, alarm, maybe_restore, restore], pairs) == :passed
+  expect status([alarm, restore, maybe_alarm], pairs) == :unfinished
+  expect status([alarm, restore, maybe_alarm, maybe_restore], pairs) == :passed
+  expect status([alarm, restore, alarm, maybe_alarm, maybe_restore, maybe_restore], pairs)
+    == :unfinished
+}
+
 // The spec's words, done by hand: each activation crosses off the first free restore after it.
 fn unrestored_by_hand(sent: [Code], pair: CodePair) -> Int {
   var used = Set<Int>(), unrestored = 0

@@ -26,8 +26,16 @@ pub fn outcome_of_resend(
     outcome is :repeat
   }
 
+  // Any later, and it may be counted. But it's marked, so that it can't clear an alarm that's new.
+  claim if (old state).is_valid()
+      and result is some(:counted)
+      and not has_reused_number(first, others) {
+    state.last_filed_with(resend)?.may_be_resend == true
+  }
+
   if state.record(first) is not :counted { return none }
   for at, other in others {
+    invariant if (old state).is_valid() { state.is_valid() }
     invariant state.sighting_of(first) is some(seen) and seen.sent_at >= first.sent_at
     invariant state.counted_since(first)
       <= others[..at].count(done => done.account == first.account)
@@ -42,22 +50,30 @@ pub fn outcome_of_resend(
 }
 
 // A new data folder gets any `earlier` reports, and then `report`.
-pub fn outcome_after(earlier: [Report], report: Report) -> Outcome {
+pub fn outcome_after(earlier: [Report], report: Report) -> (Outcome, State) {
   // A report is never dropped as a repeat unless one with its account, number and event has come.
-  claim if result is :repeat {
+  claim if result.0 is :repeat {
+    any other in earlier { matches(other, report) }
+  }
+
+  // Nor is it marked as a possible resend.
+  claim if result.0 is :counted and result.1.last_filed_with(report)?.may_be_resend != false {
     any other in earlier { matches(other, report) }
   }
 
   var state = State {}
   for at, other in earlier {
+    invariant state.is_valid()
+    invariant state.numbered.row((report.account, report.sequence)) != report.event
+      or any done in earlier[..at] { matches(done, report) }
     invariant state.sighting_of(report) is none
       or any done in earlier[..at] { matches(done, report) }
 
-    // allow(lost-edit): only the last outcome matters.
     _ = state.record(other)
   }
 
-  state.record(report)
+  outcome = state.record(report)
+  (outcome, state)
 }
 
 spec fn matches(a: Report, b: Report) -> Bool {
@@ -79,6 +95,10 @@ spec fn has_reused_number(first: Report, others: [Report]) -> Bool {
 spec fn State.sighting_of(self, report: Report) -> Sighting? {
   event = report.event
   @sightings.row((report.account, report.sequence, event.code, event.partition, event.zone))
+}
+
+spec fn State.last_filed_with(self, report: Report) -> Entry? {
+  @filed_under(DeviceId { account: report.account, zone: report.event.zone }).last()
 }
 
 spec fn State.counted_since(self, report: Report) -> Int {
