@@ -105,7 +105,6 @@ pub fn State.record(edit self, report: Report, limit: Size = max_reports) -> Out
       and repeats.is_repeat(earlier, Sighting { sent_at, reports_counted }, is_number_reused) {
     // Remember a renewed timestamp, so that a stray copy of this resend is known too.
     if sent_at > earlier.sent_at { @sightings.put(key, Sighting { ..earlier, sent_at }) }
-    proof same_entries_same_filing(old self, self)
     return :repeat
   }
 

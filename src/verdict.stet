@@ -71,10 +71,7 @@ pub fn restores_owed(history: [Entry], pair: CodePair) -> Size {
   claim (result == 0) == is_restored_either_way(history, pair)
 
   owed = owed_in_either_order(history, pair)
-  if history.all(entry => not entry.may_be_resend) {
-    proof filter_all(history, entry => not entry.may_be_resend)
-    return owed
-  }
+  if history.all(entry => not entry.may_be_resend) { return owed }
 
   max(owed, owed_in_either_order(surely_new(history), pair))
 }
@@ -123,10 +120,7 @@ proof fn sure_alarm_has_sure_restore(history: [Entry], sure: [Entry], pair: Code
 
   earlier = history[..at].filter(entry => not entry.may_be_resend)
   rest = history[at..].filter(entry => not entry.may_be_resend)
-  filter_join(history[..at], history[at..], entry => not entry.may_be_resend)
-  prove sure == earlier + rest
   prove sure[earlier.size..] == rest
-  prove rest.has(history[at])
   prove count_code(rest, pair.activation) > 0
   prove surplus(rest, pair) >= 0
   prove any later in rest { later.code == pair.restore }

@@ -25,14 +25,9 @@ proof fn only_one_listing(state: State, device: DeviceId, rows: [(EntryKey, Entr
   claim rows == state.rows_under(device)
 
   rows_are_a_listing(state, device)
-  prove every row in rows { state.rows_under(device).has(row) }
-  prove every row in state.rows_under(device) { rows.has(row) }
-  same_members_sorted(rows, state.rows_under(device), (a, b) => a.0.2 < b.0.2)
-}
 
-proof fn same_entries_same_filing(earlier: State, later: State) {
-  require identical(earlier.entries, later.entries)
-  claim every device: DeviceId { later.filed_under(device) == earlier.filed_under(device) }
+  // Both lists have the same rows, and both are in order.
+  same_members_sorted(rows, state.rows_under(device), (a, b) => a.0.2 < b.0.2)
 }
 
 proof fn filed_last(earlier: State, later: State, key: EntryKey, entry: Entry) {
@@ -58,8 +53,6 @@ proof fn filed_last(earlier: State, later: State, key: EntryKey, entry: Entry) {
       rows_are_a_listing(earlier, device)
       if device.account == key.0 and device.zone == key.1 {
         only_one_listing(later, device, earlier.rows_under(device) + [(key, entry)])
-      } else {
-        only_one_listing(later, device, earlier.rows_under(device))
       }
     }
   }
@@ -74,7 +67,5 @@ spec fn State.has_row_for(self, device: DeviceId) -> Bool {
 proof fn filed_just_if_it_has_a_row(state: State) {
   claim every device: DeviceId {
     (state.filed_under(device).size > 0) == state.has_row_for(device)
-  } by {
-    rows_are_a_listing(state, device)
   }
 }
