@@ -78,20 +78,35 @@ NOTES.md has the open questions, and the rule that tells a repeat from a new eve
 
 ## What's proved, and what's tested
 
-Proved:
-- Given a device's reports, it's judged passed exactly when it has activated and each activation has
-  a later restore of its own, both in order of arrival and by timestamp. It's judged silent exactly
-  when it has sent none of the codes. Sorting the reports by timestamp is only tested.
-- A frame with a bad length or checksum is refused with no reply, and no report is accepted whose
-  timestamp is outside the tolerance. The CRC's arithmetic, the reading of fields, and that a good
-  report is accepted are only tested.
-- A report that has just been counted is a repeat if it comes again, and a repeat adds no evidence.
-  Recognizing one that comes after other reports is only tested.
-- A report is acknowledged only after the store has said that it's counted or a repeat.
+Proved, taking the store's word for what its tables do:
+- **Frames.** One with a bad length or checksum is refused with no reply, and no report is accepted
+  whose timestamp is outside the tolerance. An intact, readable report with a timestamp inside it is
+  always accepted, with its own account, number, event and time. The CRC's arithmetic, the reading of
+  fields and the text of the replies are only tested.
+- **Acknowledgments.** Every accepted report goes to the store, and gets its ACK exactly when the
+  store says that it's counted or a repeat. Each reply is sent before the next frame is read. A report
+  gets none if saving fails, or if it's new and the data folder is full.
+- **Filing.** A counted report goes last in the history of its own account and zone, with its code and
+  time. No other device's history changes, and a repeat changes none. No save changes or removes
+  evidence, which is also checked at run time.
+- **Resends.** A copy of a counted report is a repeat, whatever came between, if its timestamp is no
+  later. With a later timestamp it's a repeat if its panel has sent nothing else. It's also one for
+  five minutes and up to 4,999 more of the panel's reports, and if it's counted after that, it's marked
+  as a possible resend. Those last two hold only while the panel hasn't given its number to a
+  different event.
+- **New reports.** One is never taken for a repeat, or marked, unless one with the same account,
+  number and event came before. What happens when a panel uses a number again is only tested, and
+  NOTES.md has the cases that it gets wrong.
+- **Verdicts.** A device is judged passed exactly when it has activated and each activation has a later
+  restore of its own: in order of arrival and by timestamp, and both with and without the possible
+  resends. So a marked restore never clears an unmarked alarm. A device is judged silent exactly when
+  it has sent none of the codes.
+- **Results.** Every listed device has a row, and so does every other that has activated or restored.
+  A listed device's row has its account, its zone and the verdict on its own history, and any other
+  row says "unlisted". The proof stops where the cells are laid out as text. That no device has two
+  rows, the other columns and the summary line are only tested.
 
-Checked at run time, on every save: evidence is never changed or removed.
-
-The rest is only tested. That includes filing each report under its own device, the table, the
-replies, reading the list, simultaneous connections, and that acknowledged reports survive crashes
-and power failures. test/walk.py fills the built program to its limit of 250,000 reports. It hasn't
-been tried against a real panel.
+The rest is only tested. That includes reading the list and the options, passing those and the clock
+to the code above, splitting the stream into frames, simultaneous connections, and that acknowledged
+reports survive crashes and power failures. test/walk.py fills the built program to its limit of
+250,000 reports. It hasn't been tried against a real panel.
