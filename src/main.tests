@@ -215,3 +215,17 @@ test "a restore that's resent long after the next alarm doesn't pass the device"
     expect summary() == "1 of 2 passed, 0 unfinished, 1 silent, 0 unlisted"
   })
 }
+
+test "a restore that was overtaken by the next alarm doesn't pass the device" {
+  with_server(() => {
+    // The restore's first copy is damaged, and its resend has a new timestamp or the alarm's own.
+    restore = report(1, "3110 01 001")
+    alarm = report(2, "1110 01 001")
+    expect send("panel", restore.replace("001]", "002]") + alarm) == ack(2)
+    expect send("panel", each(restore, report(1, "3110 01 001"))) == ack(1)
+    expect summary() == "0 of 2 passed, 1 unfinished, 1 silent, 0 unlisted"
+
+    expect send("panel", report(3, "3110 01 001")) == ack(3)
+    expect summary() == "1 of 2 passed, 0 unfinished, 1 silent, 0 unlisted"
+  })
+}
