@@ -142,3 +142,57 @@ test "however late its resends are, a device that's in alarm isn't passed" (step
     }
   }
 }
+
+// A report is made, and its first copy may be lost. Any report may be sent again later.
+type LossyStep = make(is_trip: Bool, is_lost: Bool) | resend(which: u8, is_renewed: Bool) | pause
+data Made { is_trip: Bool, time: Duration, has_arrived: Bool = false }
+
+// Whether the reports that have arrived show a pass, taken in the order that they were made.
+fn has_earned_pass(made: [Made]) -> Bool {
+  var tally = Tally {}
+  for arrived in made.filter(one => one.has_arrived) {
+    if arrived.is_trip { tally.trips += 1 }
+    tally.open = if arrived.is_trip { tally.open + 1 } else { max(tally.open - 1, 0) }
+  }
+
+  tally.trips > 0 and tally.open == 0
+}
+
+test "whatever is lost and resent, a pass needs each restore to be made after its alarm" (
+  steps: List<LossyStep>,
+) {
+  walk = plan.parse("account,zone\n1234,1\n", pairs)
+  var evidence = State.new(), made = List<Made>(), now = 0s
+
+  // The panel's numbers may come round, and it may have used them before it restarted.
+  (first, used_before) = each((1, 0), (9997, 0), (1, 50))
+  for number in 1..=used_before {
+    _ = evidence.record(report("1234", number, "1602 00 000", now))
+  }
+
+  _ = evidence.record(report("1234", first, "1305 00 000", now))
+
+  for step in steps.first_items(99) {  // NOTES.md limits how far a report can be overtaken.
+    (at, time) = match step {
+      :make(is_trip, is_lost) => {
+        made.push(Made { is_trip, time: now })
+        if is_lost { continue }
+        (made.size - 1, now)
+      }
+      :resend(which, is_renewed) => {
+        if made.is_empty() { continue }
+        chosen = Int(which) % made.size
+        (chosen, if is_renewed { now } else { made[chosen].time })
+      }
+      :pause => {
+        now += 4m
+        continue
+      }
+    }
+
+    event = if made[at].is_trip { "1110 01 001" } else { "3110 01 001" }
+    _ = evidence.record(report("1234", (first + at) % 9999 + 1, event, time))
+    made[at].has_arrived = true
+    expect has_earned_pass(made) or format(evidence, walk).starts_with("0 of 1 passed")
+  }
+}
