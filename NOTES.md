@@ -18,6 +18,11 @@ The standard wasn't at hand, so the framing is written from memory and hasn't me
   from a restarted panel. We take the safer reading, that a device has to pass both with and without
   it. So a real restore leaves a new alarm unfinished if a restarted panel happens to give it the
   number that it last gave the same restore.
+- **Should a restore that's numbered before its alarm clear it?** It's either an old restore that was
+  lost and then resent, or a new one from a panel that has restarted. We take the safer reading for up
+  to 100 numbers back. So an old restore from further back can pass a device that's in alarm. And a
+  real one doesn't clear its alarm if the panel restarts between them, and goes back to a number
+  within those 100 that we haven't seen it use.
 
 ## Rules that must always hold
 1. A device never passes unless it has activated, and each activation has a later restore of its own.
@@ -38,7 +43,11 @@ The standard wasn't at hand, so the framing is written from memory and hasn't me
 - A matching report that isn't a repeat is counted. Unless the panel has since given its number to a
   different event, it's marked as a possible resend, and the device's row says so while a restore is
   owed. Reports that were saved before there was such a mark don't have it.
-- Reports with the same timestamp are taken to be in the order that they arrived.
+- A restore has to follow its activation by arrival, by timestamp and by sequence number. Where two
+  reports have the same timestamp or number, that order takes them as they arrived.
+- A number up to 100 behind the panel's furthest, counting round 9999, is an earlier report's, unless
+  the panel had just used it for a different event, which shows a restart. Any other number is a later
+  report's. Reports that were saved before numbers were kept are taken as they arrived.
 - With `--allow-untimed`, a report with no timestamp is given the time that it arrived.
 - A restore with nothing to restore is ignored. It isn't kept for a later activation.
 - A device that has passed goes back to unfinished if it activates again.

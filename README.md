@@ -98,9 +98,10 @@ Proved, taking the store's word for what its tables do:
   number and event came before. What happens when a panel uses a number again is only tested, and
   NOTES.md has the cases that it gets wrong.
 - **Verdicts.** A device is judged passed exactly when it has activated and each activation has a later
-  restore of its own: in order of arrival and by timestamp, and both with and without the possible
-  resends. So a marked restore never clears an unmarked alarm. A device is judged silent exactly when
-  it has sent none of the codes.
+  restore of its own: by arrival, by timestamp and in the panel's own order, and both with and without
+  the possible resends. So a marked restore never clears an unmarked alarm. A device is judged silent
+  exactly when it has sent none of the codes. Working out the panel's order from its sequence numbers
+  is only tested.
 - **Results.** Every listed device has a row, and so does every other that has activated or restored.
   A listed device's row has its account, its zone and the verdict on its own history, and any other
   row says "unlisted". The proof stops where the cells are laid out as text. That no device has two

@@ -145,6 +145,8 @@ fn note(history: [Entry], pairs: Codes) -> Text {
   if not owed.is_empty() {
     doubt = if history.any(entry => entry.may_be_resend) {
       " (a report may be a resend)"
+    } else if not history.map(entry => entry.place).is_sorted() {
+      " (its reports are numbered out of order)"
     } else {
       ""
     }

@@ -61,6 +61,29 @@ test "a panel that starts its numbers again, or never changes them, can pass a d
   expect row_after([(0, 3110), (0, 1110), (0, 3110)]).starts_with("passed")
 }
 
+test "a restore that's numbered up to 100 before its alarm doesn't clear it, and the row says why" {
+  (alarm, restore) = each((2, 1), (101, 1), (1, 9999))
+  row = row_after([(alarm, 1110), (restore, 3110)])
+  expect row.starts_with("unfinished")
+  expect row.ends_with("needs restore 1 x 3110 (its reports are numbered out of order)")
+}
+
+test "a restore clears its alarm if the numbers have come round, or the panel has restarted" {
+  expect row_after([(9999, 1110), (1, 3110)]).starts_with("passed")
+  expect row_after([(102, 1110), (1, 3110)]).starts_with("passed")
+  expect row_after([(1, 1602), (2, 1110), (1, 3110)]).starts_with("passed")
+}
+
+test "a restore that's overtaken only by other events, or by the next trip, counts" {
+  expect row_after([(1, 1110), (3, 1602), (2, 3110)]).starts_with("passed")
+  expect row_after([(1, 1110), (3, 1110), (2, 3110), (4, 3110)]).starts_with("passed")
+}
+
+test "a late resend doesn't clear an alarm from a panel that has repeated its whole walk" {
+  walk: List<(Int, Int)> = [(1, 1110), (2, 3110), (3, 1110), (4, 3110)]
+  expect row_after(walk + [(1, 1110), (2, 3110), (3, 1110), (2, 3110)]).starts_with("unfinished")
+}
+
 type Bit = Int where 0 <= it <= 1
 type Step = trip(panel: Bit, zone: Bit) | restore(panel: Bit, zone: Bit) | resend(which: u8)
 data Tally { trips: Int = 0, open: Int = 0 }

@@ -4,6 +4,7 @@ import server/store
 import ./contact_id { Event, Partition }
 import ./ids { Account, Code, DeviceId, Sequence, Zone }
 import ./intake { Report }
+import ./numbering
 import ./repeats { Sighting }
 import ./verdict { Entry }
 
@@ -14,7 +15,7 @@ pub const max_reports = 250_000
 
 type EntryKey = (Account, Zone, Size)
 
-data Panel { reports_counted: Size }
+data Panel { reports_counted: Size, furthest_place: Int? = none }
 
 pub type State {
   // The key's last part numbers a panel's reports in the order that they arrived.
@@ -23,6 +24,8 @@ pub type State {
   sightings: store.Table<(Account, Sequence, Code, Partition, Zone), Sighting> = store.Table(),
   // The event that each sequence number was last given to.
   numbered: store.Table<(Account, Sequence), Event> = store.Table(),
+  // The event at each place in a panel's numbering.
+  placed: store.Table<(Account, Int), Event> = store.Table(),
 }
 
 pub State is store.Tables
@@ -82,6 +85,7 @@ pub fn State.record(edit self, report: Report, limit: Size = max_reports) -> Out
       code: report.event.code,
       sent_at: report.sent_at,
       may_be_resend: (old self).numbered.row((report.account, report.sequence)) == report.event,
+      place: (old self).place_of(report),
     }
 
     every device: DeviceId {
@@ -109,13 +113,24 @@ pub fn State.record(edit self, report: Report, limit: Size = max_reports) -> Out
   }
 
   if @entries.size() >= limit { return :no_room }
-  entry = Entry { code: event.code, sent_at, may_be_resend: not is_number_reused }
+  place = @place_of(report)
+  furthest_place = max(place, @panels.get(account)?.furthest_place else place)
+  entry = Entry { code: event.code, sent_at, may_be_resend: not is_number_reused, place }
   @entries.insert((account, event.zone, reports_counted), entry)
-  @panels.put(account, Panel { reports_counted: reports_counted + 1 })
+  @panels.put(account, Panel { reports_counted: reports_counted + 1, furthest_place })
   @sightings.put(key, Sighting { sent_at, reports_counted: reports_counted + 1 })
   @numbered.put((account, sequence), event)
+  @placed.put((account, place), event)
   proof filed_last(old self, self, (account, event.zone, reports_counted), entry)
   :counted
+}
+
+// Where a report comes in the order that its panel made them.
+fn State.place_of(self, report: Report) -> Int {
+  furthest = @panels.get(report.account)?.furthest_place else return report.sequence
+  place = numbering.place_near(furthest, report.sequence)
+  is_taken = @placed.get((report.account, place)) is some(event) and event != report.event
+  if is_taken { numbering.after_restart(place) } else { place }
 }
 
 pub fn State.report_count(self) -> Size { @entries.size() }

@@ -8,6 +8,7 @@ pub data Entry {
   // The panel last used this report's number for the same event. So it's either a very late resend,
   // or a new event from a panel that has started its numbers again.
   may_be_resend: Bool = false,
+  place: Int = 0,  // Where it comes in its panel's numbering (numbering.stet).
 }
 
 pub type Status = passed | unfinished | silent
@@ -70,20 +71,22 @@ pub fn status(history: [Entry], pairs: Codes) -> Status {
 pub fn restores_owed(history: [Entry], pair: CodePair) -> Size {
   claim (result == 0) == is_restored_either_way(history, pair)
 
-  owed = owed_in_either_order(history, pair)
+  owed = owed_in_any_order(history, pair)
   if history.all(entry => not entry.may_be_resend) { return owed }
 
-  max(owed, owed_in_either_order(surely_new(history), pair))
+  max(owed, owed_in_any_order(surely_new(history), pair))
 }
 
 fn surely_new(history: [Entry]) -> List<Entry> { history.filter(entry => not entry.may_be_resend) }
 
-// A restore has to follow its activation both as they arrived and by their timestamps. An old
-// restore may be held up on the way, and a panel's clock may be set back.
-fn owed_in_either_order(history: [Entry], pair: CodePair) -> Size {
-  claim (result == 0) == (is_restored(history, pair) and is_restored(by_timestamp(history), pair))
+// A restore has to follow its activation as they arrived, by their timestamps and by their numbers.
+// An old restore may be held up on the way or be given a new timestamp, a panel's clock may be set
+// back, and its numbers may start again.
+fn owed_in_any_order(history: [Entry], pair: CodePair) -> Size {
+  claim (result == 0) == is_restored_in_every_order(history, pair)
 
-  max(count_unrestored(history, pair), count_unrestored(by_timestamp(history), pair))
+  owed = max(count_unrestored(history, pair), count_unrestored(by_timestamp(history), pair))
+  max(owed, count_unrestored(by_number(history), pair))
 }
 
 // Reports from the same second stay in the order that they arrived.
@@ -92,6 +95,13 @@ fn by_timestamp(history: [Entry]) -> List<Entry> {
   claim keeps_ties(result, history, (a, b) => a.sent_at < b.sent_at)
 
   history.sorted_by(entry => entry.sent_at)
+}
+
+fn by_number(history: [Entry]) -> List<Entry> {
+  claim result.sorted((a, b) => a.place < b.place)
+  claim keeps_ties(result, history, (a, b) => a.place < b.place)
+
+  history.sorted_by(entry => entry.place)
 }
 
 fn count_unrestored(entries: [Entry], pair: CodePair) -> Size {
@@ -126,13 +136,16 @@ proof fn sure_alarm_has_sure_restore(history: [Entry], sure: [Entry], pair: Code
   prove any later in rest { later.code == pair.restore }
 }
 
-// In order of arrival and by timestamp, and both with and without the possible resends.
+// Both with and without the possible resends.
 spec fn is_restored_either_way(history: [Entry], pair: CodePair) -> Bool {
   sure = history.filter(entry => not entry.may_be_resend)
-  is_restored(history, pair)
-    and is_restored(by_timestamp(history), pair)
-    and is_restored(sure, pair)
-    and is_restored(by_timestamp(sure), pair)
+  is_restored_in_every_order(history, pair) and is_restored_in_every_order(sure, pair)
+}
+
+spec fn is_restored_in_every_order(entries: [Entry], pair: CodePair) -> Bool {
+  is_restored(entries, pair)
+    and is_restored(by_timestamp(entries), pair)
+    and is_restored(by_number(entries), pair)
 }
 
 // Each activation can be given a later restore of its own just when, from any report on, there are
