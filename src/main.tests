@@ -229,3 +229,13 @@ test "a restore that was overtaken by the next alarm doesn't pass the device" {
     expect summary() == "1 of 2 passed, 0 unfinished, 1 silent, 0 unlisted"
   })
 }
+
+test "a resend whose timestamp has gone stale is acknowledged again, and counted once" {
+  with_server(() => {
+    alarm = report(1, "1110 01 001")
+    expect send("panel", alarm) == ack(1)
+    wait(1m)
+    expect send("panel", alarm) == ack(1)
+    expect saved_count() == 1
+  })
+}
