@@ -239,3 +239,42 @@ test "a resend whose timestamp has gone stale is acknowledged again, and counted
     expect saved_count() == 1
   })
 }
+
+type Which = Int where 0 <= it <= 3
+type Step = report(number: Which, is_trip: Bool, clock: Which) | resend(which: u8) | pause | restart
+
+test "a panel's last acknowledged copy of a report is acknowledged whenever it's resent" (
+  steps: List<Step>,
+) {
+  with_server(() => {
+    var acknowledged = Map<(Int, Bool), Text>()
+    for at, step in steps.first_items(12) {
+      saved_before = saved_count()
+      match step {
+        :report(number, is_trip, clock) => {
+          // A frame from a wrong clock is refused, however like an earlier report it is.
+          clock_error = [0s, 0s, -24h, 24h][clock]
+          sent = report(number, if is_trip { "1110 01 001" } else { "3110 01 001" }, clock_error)
+          reply = send("panel-{at}", sent)
+          if clock_error == 0s {
+            expect reply == ack(number)
+            acknowledged[(number, is_trip)] = sent
+          } else {
+            expect reply.contains("NAK") and saved_count() == saved_before
+          }
+        }
+        :resend(which) => {
+          if acknowledged.is_empty() { continue }
+          chosen = acknowledged.entry_list()[Int(which) % acknowledged.size]
+          expect send("panel-{at}", chosen.value) == ack(chosen.key.0)
+          expect saved_count() == saved_before
+        }
+        :pause => wait(3m)
+        :restart => {
+          power_loss()
+          start([])
+        }
+      }
+    }
+  })
+}
