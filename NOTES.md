@@ -40,6 +40,8 @@ The standard wasn't at hand, so the framing is written from memory and hasn't me
   - The panel has sent no other report since.
   - It's within five minutes of the newest copy, the panel has sent under 5,000 reports since, and
     none of those had the same number.
+- Outside the tolerance, it's a repeat only if it has the newest copy's own timestamp. Any other gets
+  NAK, since it may be a new event from a panel that has restarted with the wrong time.
 - A matching report that isn't a repeat is counted. Unless the panel has since given its number to a
   different event, it's marked as a possible resend, and the device's row says so while a restore is
   owed. Reports that were saved before there was such a mark don't have it.

@@ -69,8 +69,9 @@ For a real panel:
 | A frame with | Gets |
 |-|-|
 | a report, or a repeat of one | `"ACK"`, once the report is on disk |
+| the newest copy of a counted report, sent again however late | `"ACK"` |
 | a link test (`"NULL"`) | `"ACK"` |
-| a timestamp that's unreadable or outside the tolerance, or a report with none | `"NAK"`, with the right time |
+| any other timestamp that's unreadable or outside the tolerance, or a report with none | `"NAK"`, with the right time |
 | encryption, extended data, another format, or a payload that's unreadable or names another account | `"DUH"` |
 | a bad length, checksum or header | no reply |
 
@@ -85,15 +86,17 @@ Proved, taking the store's word for what its tables do:
   fields and the text of the replies are only tested.
 - **Acknowledgments.** Every accepted report goes to the store, and gets its ACK exactly when the
   store says that it's counted or a repeat. Each reply is sent before the next frame is read. A report
-  gets none if saving fails, or if it's new and the data folder is full.
+  gets none if saving fails, or if it's new and the data folder is full. A report from outside the
+  tolerance is never saved. Until the folder is full, it gets its ACK exactly when it's the newest copy
+  of a counted report, timestamp and all.
 - **Filing.** A counted report goes last in the history of its own account and zone, with its code and
   time. No other device's history changes, and a repeat changes none. No save changes or removes
   evidence, which is also checked at run time.
-- **Resends.** A copy of a counted report is a repeat, whatever came between, if its timestamp is no
-  later. With a later timestamp it's a repeat if its panel has sent nothing else. It's also one for
-  five minutes and up to 4,999 more of the panel's reports, and if it's counted after that, it's marked
-  as a possible resend. Those last two hold only while the panel hasn't given its number to a
-  different event.
+- **Resends.** An accepted copy of a counted report is a repeat, whatever came between, if its
+  timestamp is no later. With a later timestamp it's a repeat if its panel has sent nothing else. It's
+  also one for five minutes and up to 4,999 more of the panel's reports, and if it's counted after
+  that, it's marked as a possible resend. Those last two hold only while the panel hasn't given its
+  number to a different event.
 - **New reports.** One is never taken for a repeat, or marked, unless one with the same account,
   number and event came before. What happens when a panel uses a number again is only tested, and
   NOTES.md has the cases that it gets wrong.

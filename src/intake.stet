@@ -16,10 +16,14 @@ pub type Report {
   pub readonly sent_at: Moment,  // If the frame had no timestamp, this is when it arrived.
 }
 
+// What a frame says that's readable, but outside the tolerance. It can't be saved.
+pub data Untimely { account: Account, sequence: Sequence, event: Event, sent_at: Moment }
+
 // The replies are the bodies of frames.
 pub type Decision =
   | record(report: Report, ack: Text)
   | link_test(ack: Text)
+  | untimely(sent: Untimely, ack: Text, nak: Text)  // It gets the ACK only if it's a known copy.
   | refuse(reason: Refusal, reply: Text?)
 
 pub type Refusal =
@@ -73,15 +77,19 @@ pub fn decide(chunk: [u8], now: Moment, policy: Policy) -> Decision {
       }
   }
 
-  // A readable report that's intact and on time is never refused.
+  // A readable report that's intact is never refused outright, and if it's on time it's recorded.
   claim if frame.is_intact(chunk)
       and message.parse(frame.unwrap(chunk)) is some(sent)
       and sent.format == "ADM-CID"
       and sent.content.cut(']') is (payload, some(stamp))
-      and contact_id.parse(payload, sent.account) is not none
-      and timestamp.parse(stamp) is some(moment)
-      and is_timely(moment, now, policy.tolerance) {
-    result is :record(_, _)
+      and contact_id.parse(payload, sent.account) is some(event)
+      and timestamp.parse(stamp) is some(sent_at) {
+    if is_timely(sent_at, now, policy.tolerance) {
+      result is :record(_, _)
+    } else {
+      untimely = Untimely { account: sent.account, sequence: sent.sequence, event, sent_at }
+      result == :untimely(untimely, sent.ack(), message.nak(now))
+    }
   }
 
   body = frame.unwrap(chunk) catch damage { return :refuse(:damaged(damage), none) }
@@ -103,30 +111,38 @@ fn accept(received: Message, now: Moment, policy: Policy) -> Decision fails Refu
   if received.format == "NULL" {
     // A link test isn't evidence, so it needs no timestamp. But it's a chance to correct a wrong
     // clock before there's an alarm to report.
-    if trailer != "" { _ = check_timestamp(trailer, now, policy.tolerance) }
+    if trailer != "" and not is_on_time(read_timestamp(trailer), now, policy.tolerance) {
+      fail Refusal.outside_tolerance
+    }
+
     return :link_test(received.ack())
   }
 
   event = contact_id.parse(payload, received.account) else fail Refusal.bad_payload
   sent_at = if trailer != "" {
-    check_timestamp(trailer, now, policy.tolerance)
+    read_timestamp(trailer)
   } else if policy.allows_untimed {
     now
   } else {
     fail Refusal.no_timestamp
   }
 
-  report = Report { account: received.account, sequence: received.sequence, event, sent_at }
-  :record(report, received.ack())
+  Message { account, sequence, .. } = received
+  if is_on_time(sent_at, now, policy.tolerance) {
+    :record(Report { account, sequence, event, sent_at }, received.ack())
+  } else {
+    :untimely(Untimely { account, sequence, event, sent_at }, received.ack(), message.nak(now))
+  }
 }
 
-fn check_timestamp(text: Str, now: Moment, tolerance: Duration) -> Moment fails Refusal {
-  // A timestamp that's within the tolerance is never refused.
-  claim succeeds == (timestamp.parse(text) is some(moment) and is_timely(moment, now, tolerance))
+fn read_timestamp(text: Str) -> Moment fails Refusal {
+  timestamp.parse(text) else fail Refusal.bad_timestamp
+}
 
-  sent_at = timestamp.parse(text) else fail Refusal.bad_timestamp
-  if now - sent_at > tolerance or sent_at - now > tolerance { fail Refusal.outside_tolerance }
-  sent_at
+fn is_on_time(sent_at: Moment, now: Moment, tolerance: Duration) -> Bool {
+  claim result == is_timely(sent_at, now, tolerance)
+
+  now - sent_at <= tolerance and sent_at - now <= tolerance
 }
 
 spec fn is_timely(sent_at: Moment, now: Moment, tolerance: Duration) -> Bool {

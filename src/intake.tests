@@ -27,7 +27,10 @@ test "a timestamp may be off by the tolerance, either way, and no more" {
     "00:00:00,01-01-0000",
     "23:59:59,12-31-9999",
   )
-  expect decide_at_noon("{alarm}_{late}", allows_untimed) == :refuse(:outside_tolerance, nak)
+  sent_at = timestamp.parse("_{late}") else panic("that's a timestamp")
+  event = Event { code: 1110, partition: 1, zone: 2 }
+  expect decide_at_noon("{alarm}_{late}", allows_untimed)
+    == :untimely(Untimely { account: "1234", sequence: 7, event, sent_at }, ack, nak)
 }
 
 test "a frame with no timestamp counts only if that's allowed, and one with a bad one never does" {

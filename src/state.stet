@@ -3,7 +3,7 @@ import server/saved_state
 import server/store
 import ./contact_id { Event, Partition }
 import ./ids { Account, Code, DeviceId, Sequence, Zone }
-import ./intake { Report }
+import ./intake { Report, Untimely }
 import ./numbering
 import ./repeats { Sighting }
 import ./verdict { Entry }
@@ -123,6 +123,13 @@ pub fn State.record(edit self, report: Report, limit: Size = max_reports) -> Out
   @placed.put((account, place), event)
   proof filed_last(old self, self, (account, event.zone, reports_counted), entry)
   :counted
+}
+
+// Whether this is the newest copy of a counted report, down to its timestamp. An earlier timestamp
+// won't do, since that may be a new event from a panel that has restarted with the wrong time.
+pub fn State.is_known_copy(self, sent: Untimely) -> Bool {
+  Untimely { account, sequence, event, sent_at } = sent
+  @sightings.get((account, sequence, event.code, event.partition, event.zone))?.sent_at == sent_at
 }
 
 // Where a report comes in the order that its panel made them.

@@ -3,7 +3,9 @@ import net
 import server/listener
 import server/rules
 import server/saved_state
+import ./contact_id { Event }
 import ./frame
+import ./ids { Account }
 import ./intake
 import ./state { database, Outcome, State }
 
@@ -67,17 +69,33 @@ fn respond(chunk: [u8], now: Moment, policy: intake.Policy) -> Text? {
       save returned false and result is none
     }
     :link_test(ack) => result == ack
+    :untimely(sent, ack, nak) => if State.is_known_copy(_, sent) returned true {
+      result == ack
+    } else {
+      State.is_known_copy(_, sent) returned false and result == nak
+    }
     :refuse(_, reply) => result == reply
   }
 
   match intake.decide(chunk, now, policy) {
     :record(report, ack) => if save(report) { ack } else { none }
     :link_test(ack) => ack
+    :untimely(sent, ack, nak) => if database.state().is_known_copy(sent) {
+      Console.line(describe(sent.account, sent.event, :repeat))
+      ack
+    } else {
+      log_refusal(:outside_tolerance, chunk)
+      nak
+    }
     :refuse(reason, reply) => {
-      Log.line("refused a frame: {reason}: {chunk.last_items(max_logged_size).utf8_lossy()}")
+      log_refusal(reason, chunk)
       reply
     }
   }
+}
+
+fn log_refusal(reason: intake.Refusal, chunk: [u8]) {
+  Log.line("refused a frame: {reason}: {chunk.last_items(max_logged_size).utf8_lossy()}")
 }
 
 // Returns whether the report is on disk, from this copy or an earlier one.
@@ -102,18 +120,18 @@ fn save(report: intake.Report) -> Bool {
     return false
   }
 
-  Console.line(describe(report, outcome))
+  Console.line(describe(report.account, report.event, outcome))
   outcome is not :no_room
 }
 
-fn describe(report: intake.Report, outcome: Outcome) -> LogLine {
-  zone = report.event.zone.zero_pad(3)
-  code = report.event.code.zero_pad(4)
+fn describe(account: Account, event: Event, outcome: Outcome) -> LogLine {
+  zone = event.zone.zero_pad(3)
+  code = event.code.zero_pad(4)
   what_happened: LogLine = match outcome {
     :counted => "counted"
     :repeat => "repeat"
     :no_room => "not acknowledged, since the data folder has all the reports that it can hold"
   }
 
-  "account {report.account} zone {zone} code {code}: {what_happened}"
+  "account {account} zone {zone} code {code}: {what_happened}"
 }

@@ -76,6 +76,36 @@ pub fn outcome_after(earlier: [Report], report: Report) -> (Outcome, State) {
   (outcome, state)
 }
 
+// A new data folder gets any `earlier` reports, and then `report` comes outside the tolerance.
+pub fn is_known_after(earlier: [Report], report: Report) -> (Bool, State) {
+  // Until the folder is full, it's acknowledged exactly when it's the newest copy that has come.
+  claim if result.1.report_count() < max_reports {
+    result.0 == is_newest_time(report.sent_at, report, earlier)
+  }
+
+  var state = State {}
+  for at, other in earlier {
+    invariant if state.report_count() < max_reports {
+      match state.sighting_of(report) {
+        none => every done in earlier[..at] { not matches(done, report) }
+        some(seen) => is_newest_time(seen.sent_at, report, earlier[..at])
+      }
+    }
+
+    _ = state.record(other)
+  }
+
+  Report { account, sequence, event, sent_at } = report
+  is_known = state.is_known_copy(Untimely { account, sequence, event, sent_at })
+  (is_known, state)
+}
+
+// Whether some copy of `report` in `reports` has this time, and none has a later one.
+spec fn is_newest_time(time: Moment, report: Report, reports: [Report]) -> Bool {
+  (any other in reports { matches(other, report) and other.sent_at == time })
+    and every other in reports { not matches(other, report) or other.sent_at <= time }
+}
+
 spec fn matches(a: Report, b: Report) -> Bool {
   a.account == b.account and a.sequence == b.sequence and a.event == b.event
 }
