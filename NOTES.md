@@ -10,10 +10,16 @@ The standard wasn't at hand, so the framing is written from memory and hasn't me
   tolerance. We refuse it unless the inspector says otherwise.
 - **What is a repeat?** A panel may put a new timestamp on a resend, and uses its sequence numbers
   again after 9999 or a restart, so no rule can always tell a resend from a new event. Ours is
-  below. It takes a new event for a repeat if a restarted panel sends the same event under the same
-  number within five minutes, or as its very next report, which could leave a tripped device passed.
-  It counts a resend twice if that has a new timestamp and comes over five minutes late, from a panel
-  that sent other reports meanwhile.
+  below, and errs both ways:
+  - **It can pass a device that's in alarm, with no warning.** Alarm 1, restore 2, a restart, and a
+    new alarm 1 within five minutes look like a resend, so the new alarm is dropped. That's so even if
+    the panel's other numbers show the restart. A new event with an old one's number is also dropped
+    if it's the panel's very next report, or if its timestamp is no later, as after the clock is set back.
+  - It counts a resend twice if that has a new timestamp (or none) and comes over five minutes late,
+    from a panel that sent other reports meanwhile. If it's an alarm, the device stays unfinished.
+
+  Without the five minutes, the restart's alarm would count, but so would prompt resends of that kind.
+  Which matters more depends on whether your panels resend a report after sending later ones.
 - **Should a report that may be such a late resend clear an alarm?** It looks just like a new event
   from a restarted panel. We take the safer reading, that a device has to pass both with and without
   it. So a real restore leaves a new alarm unfinished if a restarted panel happens to give it the
@@ -23,6 +29,10 @@ The standard wasn't at hand, so the framing is written from memory and hasn't me
   to 100 numbers back. So an old restore from further back can pass a device that's in alarm. And a
   real one doesn't clear its alarm if the panel restarts between them, and goes back to a number
   within those 100 that we haven't seen it use.
+- **Should the inspector be able to test one device afresh?** One that's owed a restore stays
+  unfinished however often it's tripped and restored again, and the only way out is a new data folder.
+  That can befall a good device, if its alarm is lost and then resent after its restore, or if the
+  panel's clock is set back between the two.
 
 ## Rules that must always hold
 1. A device never passes unless it has activated, and each activation has a later restore of its own.
@@ -37,7 +47,7 @@ The standard wasn't at hand, so the framing is written from memory and hasn't me
 - A report can be a repeat only if its account, sequence number, code, partition and zone match an
   earlier one's. The connection, receiver and line don't matter. It's then a repeat if any of these holds:
   - Its timestamp is no later than that of the newest copy.
-  - The panel has sent no other report since.
+  - None of the panel's other reports has been counted since.
   - It's within five minutes of the newest copy, the panel has sent under 5,000 reports since, and
     none of those had the same number.
 - Outside the tolerance, it's a repeat only if it has the newest copy's own timestamp. Any other gets
