@@ -128,6 +128,8 @@ proof fn sure_alarm_has_sure_restore(history: [Entry], sure: [Entry], pair: Code
   require 0 <= at < history.size, history[at].code == pair.activation, not history[at].may_be_resend
   claim any later in history[at..] { later.code == pair.restore and not later.may_be_resend }
 
+  // The sure reports from the alarm on are a tail of `sure` with an activation, so it has a
+  // restore.
   earlier = history[..at].filter(entry => not entry.may_be_resend)
   rest = history[at..].filter(entry => not entry.may_be_resend)
   prove sure[earlier.size..] == rest

@@ -51,6 +51,8 @@ proof fn filed_last(earlier: State, later: State, key: EntryKey, entry: Entry) {
         }
     } by {
       rows_are_a_listing(earlier, device)
+
+      // The old rows and then the new one are a listing, and there's only one.
       if device.account == key.0 and device.zone == key.1 {
         only_one_listing(later, device, earlier.rows_under(device) + [(key, entry)])
       }
