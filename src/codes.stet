@@ -34,3 +34,7 @@ pub fn is_activation(code: Code, pairs: [CodePair]) -> Bool {
 }
 
 pub fn is_restore(code: Code, pairs: [CodePair]) -> Bool { pairs.any(pair => pair.restore == code) }
+
+pub fn is_given(code: Code, pairs: [CodePair]) -> Bool {
+  is_activation(code, pairs) or is_restore(code, pairs)
+}

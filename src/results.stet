@@ -154,7 +154,11 @@ fn note(history: [Entry], pairs: Codes) -> Text {
     return "needs restore {owed.join(", ")}{doubt}"
   }
 
-  if history.any(entry => codes.is_activation(entry.code, pairs)) { return "" }
+  if verdict.has_new_activation(history, pairs) { return "" }
+  if history.any(entry => codes.is_activation(entry.code, pairs)) {
+    return "needs a new activation"
+  }
+
   if history.any(entry => codes.is_restore(entry.code, pairs)) {
     return "restored, but never activated"
   }

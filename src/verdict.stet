@@ -15,10 +15,11 @@ pub type Status = passed | unfinished | silent
 
 // `history` is in the order that the reports arrived.
 pub fn status(history: [Entry], pairs: Codes) -> Status {
-  // A device passes exactly when it has activated, and each activation has its own later restore.
+  // A device passes exactly when it has an activation that's surely new, and each activation has
+  // its own later restore.
   claim (result is :passed)
     == ((any entry in history {
-      any pair in pairs { entry.code == pair.activation }
+      not entry.may_be_resend and any pair in pairs { entry.code == pair.activation }
     }) and every pair in pairs { is_restored_either_way(history, pair) })
 
   // It's silent exactly when it has sent none of the inspector's codes.
@@ -58,13 +59,18 @@ pub fn status(history: [Entry], pairs: Codes) -> Status {
     }
   }
 
-  if history.any(entry => codes.is_activation(entry.code, pairs)) {
+  if has_new_activation(history, pairs) {
     if pairs.all(pair => restores_owed(history, pair) == 0) { :passed } else { :unfinished }
-  } else if history.any(entry => codes.is_restore(entry.code, pairs)) {
+  } else if history.any(entry => codes.is_given(entry.code, pairs)) {
     :unfinished
   } else {
     :silent
   }
+}
+
+// After a retest, every activation may be a resend of one from an earlier attempt.
+pub fn has_new_activation(history: [Entry], pairs: Codes) -> Bool {
+  history.any(entry => not entry.may_be_resend and codes.is_activation(entry.code, pairs))
 }
 
 // There's no telling whether a possible resend is a new event, so a device has to pass either way.

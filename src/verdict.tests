@@ -47,6 +47,13 @@ test "a device has to pass both with and without the reports that may be resends
     == :unfinished
 }
 
+test "activations that may all be resends don't pass a device" {
+  maybe_alarm = Entry { ..entry(1110, 0), may_be_resend: true }
+  restore = Entry { ..entry(3110, 0), may_be_resend: each(true, false) }
+  expect status([maybe_alarm, restore], pairs) == :unfinished
+  expect status([maybe_alarm, restore, entry(1137, 0), entry(3137, 0)], pairs) == :passed
+}
+
 // The spec's words, done by hand: each activation crosses off the first free restore after it.
 fn unrestored_by_hand(sent: [Code], pair: CodePair) -> Int {
   var used = Set<Int>(), unrestored = 0
