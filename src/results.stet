@@ -1,6 +1,7 @@
 // The table that shows the inspector where each device stands.
 import time
 import unicode
+import ./attempts { Attempt, Attempts }
 import ./codes { Codes }
 import ./ids { DeviceId }
 import ./plan { Plan }
@@ -48,34 +49,28 @@ fn make_rows(evidence: State, walk: Plan) -> List<Row> {
     verdict.status(evidence.history(device), walk.codes) is :silent or has_row(result, device)
   }
 
-  // A row gives the verdict on its own device's history, and only a listed device can pass.
-  claim every row in result {
-    is_right(row, walk, verdict.status(evidence.history(row.device), walk.codes))
-  }
+  // A row gives the verdict on its own device's current attempt, and only a listed device can pass.
+  claim every row in result { is_right(row, evidence, walk) }
 
   var rows = List<Row>()
   for device, label in walk.labels {
-    invariant every row in rows {
-      is_right(row, walk, verdict.status(evidence.history(row.device), walk.codes))
-    }
+    invariant every row in rows { is_right(row, evidence, walk) }
 
     invariant every listed, _ in walk.labels { _rest.has(listed) or has_row(rows, listed) }
 
-    history = evidence.history(device)
-    standing: Standing = match verdict.status(history, walk.codes) {
+    reports = evidence.current_reports(device)
+    standing: Standing = match verdict.status(reports, walk.codes) {
       :passed => :passed
       :unfinished => :unfinished
       :silent => :silent
     }
 
-    rows.push(make_row(standing, device, label, history, walk.codes))
+    rows.push(make_row(standing, device, label, evidence.attempts_of(device), reports, walk.codes))
   }
 
   heard = evidence.devices()
   for at, device in heard {
-    invariant every row in rows {
-      is_right(row, walk, verdict.status(evidence.history(row.device), walk.codes))
-    }
+    invariant every row in rows { is_right(row, evidence, walk) }
 
     invariant every listed, _ in walk.labels { has_row(rows, listed) }
     invariant every done in heard[..at] {
@@ -87,7 +82,7 @@ fn make_rows(evidence: State, walk: Plan) -> List<Row> {
 
     // With other codes, such as for a low battery or an opening, the number needn't be a zone.
     if verdict.status(history, walk.codes) is :silent { continue }
-    rows.push(make_row(:unlisted, device, "", history, walk.codes))
+    rows.push(make_row(:unlisted, device, "", [Attempt {}], history, walk.codes))
   }
 
   rows.sorted_by(row => Int(row.standing))
@@ -97,8 +92,15 @@ spec fn has_row(rows: [Row], device: DeviceId) -> Bool {
   any row in rows { row.device == device }
 }
 
-spec fn is_right(row: Row, walk: Plan, status: verdict.Status) -> Bool {
+spec fn is_right(row: Row, evidence: State, walk: Plan) -> Bool {
   is_listed = walk.labels.has(row.device)
+  reports = if is_listed {
+    evidence.current_reports(row.device)
+  } else {
+    evidence.history(row.device)
+  }
+
+  status = verdict.status(reports, walk.codes)
   match row.standing {
     :passed => is_listed and status is :passed
     :unfinished => is_listed and status is :unfinished
@@ -107,10 +109,12 @@ spec fn is_right(row: Row, walk: Plan, status: verdict.Status) -> Bool {
   }
 }
 
+// `history` has the reports in the last of the attempts that were `made`.
 fn make_row(
   standing: Standing,
   device: DeviceId,
   label: Str,
+  made: Attempts,
   history: [Entry],
   pairs: Codes,
 ) -> Row {
@@ -127,12 +131,17 @@ fn make_row(
     "{activations}",
     "{restores}",
     last_heard,
-    note(history, pairs),
+    with_attempt(made.size, note(history, pairs)),
   ]
   Row { device, standing, cells }
 }
 
 fn to_the_second(moment: Moment) -> Text { time.Timestamp.of(moment).format_fixed(0) }
+
+fn with_attempt(number: Size, remark: Str) -> Text {
+  if number == 1 { return remark }
+  if remark == "" { "attempt {number}" } else { "attempt {number}; {remark}" }
+}
 
 // Says what stands between a device and a pass.
 fn note(history: [Entry], pairs: Codes) -> Text {

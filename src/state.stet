@@ -1,10 +1,12 @@
 // The saved evidence: every report that was counted, under the device that it's about.
 import server/saved_state
 import server/store
+import ./attempts { Answer, Attempt, Attempts, Order }
 import ./contact_id { Event, Partition }
 import ./ids { Account, Code, DeviceId, Sequence, Zone }
 import ./intake { Report, Untimely }
 import ./numbering
+import ./plan { Plan }
 import ./repeats { Sighting }
 import ./verdict { Entry }
 
@@ -26,6 +28,8 @@ pub type State {
   numbered: store.Table<(Account, Sequence), Event> = store.Table(),
   // The event at each place in a panel's numbering.
   placed: store.Table<(Account, Int), Event> = store.Table(),
+  // A device has no row here until its first command.
+  attempts: store.Table<(Account, Zone), Attempts> = store.Table(),
 }
 
 pub State is store.Tables
@@ -171,4 +175,33 @@ pub fn State.devices(self) -> List<DeviceId> {
 
   proof filed_just_if_it_has_a_row(self)
   devices
+}
+
+pub fn State.attempts_of(self, device: DeviceId) -> Attempts {
+  @attempts.get((device.account, device.zone)) else [Attempt {}]
+}
+
+// The reports in a device's current attempt, in the order that they arrived.
+pub fn State.current_reports(self, device: DeviceId) -> List<Entry> {
+  made = @attempts_of(device)
+  attempts.reports_in(made, made.size - 1, @history(device))
+}
+
+pub fn State.carry_out(edit self, order: Order, walk: Plan, limit: Size = max_reports) -> Answer {
+  Order { action, device, reason } = order
+  if not walk.labels.has(device) { return :refused(:not_listed) }
+  if @entries.size() >= limit { return :refused(:full) }
+
+  key = (device.account, device.zone)
+  made = @attempts_of(device)
+  is_silent = verdict.status(@current_reports(device), walk.codes) is :silent
+  match action {
+    :retest => {
+      if is_silent { return :refused(:nothing_to_retest) }
+      if made.size == attempts.max_attempts { return :refused(:too_many_attempts) }
+      next = Attempt { reports_before: @history(device).size, retest_reason: reason }
+      @attempts.put(key, made + [next])
+      :began(made.size + 1)
+    }
+  }
 }

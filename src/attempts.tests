@@ -1,0 +1,78 @@
+import ./codes { CodePair }
+import ./helpers { report }
+import ./plan { Plan }
+import ./results
+import ./state { State }
+
+// Zones 1 and 2 of panel 1234 are listed.
+fn walk(pair: CodePair = CodePair { activation: 1110, restore: 3110 }) -> Plan {
+  plan.parse("account,zone\n1234,1\n1234,2\n", [pair])
+}
+
+fn order(action: Action, zone: Int = 1, reason: Str = "Why") -> Order {
+  Order { action, device: DeviceId { account: "1234", zone }, reason }
+}
+
+// Zone 1 sends these sequence numbers and codes.
+fn hear(edit evidence: State, sent: [(Int, Int)], time: Duration = 0s) {
+  for (sequence, code) in sent {
+    _ = evidence.record(report("1234", sequence, "{code} 01 001", time))
+  }
+}
+
+// Zone 1's status, activations, restores and note.
+fn row(evidence: State, listed: Plan) -> Text {
+  lines = results.format(evidence, listed).lines().map(line => line.words().map(word => copy word))
+  words = lines.first_where(line => line.get(2) == "001") else panic("zone 1 has a row")
+  ([words[0], words[3], words[4]] + words[6..]).join(" ")
+}
+
+test "a retest leaves behind what was owed, and what was earned" {
+  var evidence = State.new()
+  hear(edit evidence, [(1, 1110), (2, each(1110, 3110))])
+  expect evidence.carry_out(order(:retest), walk()) == :began(2)
+  expect row(evidence, walk()) == "silent 0 0 attempt 2"
+
+  hear(edit evidence, [(3, 3110)])
+  expect row(evidence, walk()) == "unfinished 0 1 attempt 2; restored, but never activated"
+  hear(edit evidence, [(4, 1110), (5, 3110)])
+  expect row(evidence, walk()) == "passed 1 2 attempt 2"
+}
+
+test "resends from before a retest don't pass the device" {
+  var evidence = State.new()
+  hear(edit evidence, [(1, 1110), (2, 3110)])
+  expect evidence.carry_out(order(:retest), walk()) == :began(2)
+  hear(edit evidence, [(1, 1110), (2, 3110)], each(0s, 5m))
+  expect row(evidence, walk()) == "silent 0 0 attempt 2"
+
+  hear(edit evidence, [(1, 1110)], 1h)
+  expect row(evidence, walk())
+    == "unfinished 1 0 attempt 2; needs restore 1 x 3110 (a report may be a resend)"
+  hear(edit evidence, [(each(2, 3), 3110)], 1h)
+  expect row(evidence, walk()) == "unfinished 1 1 attempt 2; needs a new activation"
+}
+
+test "a retest gets the first refusal that applies, up to attempt 99" {
+  var evidence = State.new()
+  for attempt in 1..99 {
+    hear(edit evidence, [(attempt, 1110)])
+    expect evidence.carry_out(order(:retest), walk(), limit: 99) == :began(attempt + 1)
+  }
+
+  hear(edit evidence, [(99, 1602)])
+  expect evidence.carry_out(order(:retest, zone: 3), walk(), limit: 99) == :refused(:not_listed)
+  expect evidence.carry_out(order(:retest), walk(), limit: 99) == :refused(:full)
+  expect evidence.carry_out(order(:retest), walk()) == :refused(:nothing_to_retest)
+  hear(edit evidence, [(100, 1110), (101, 3110)])
+  expect evidence.carry_out(order(:retest), walk()) == :refused(:too_many_attempts)
+  expect row(evidence, walk()) == "passed 1 1 attempt 99"
+}
+
+test "a device that's dropped from the list has all its reports in one attempt" {
+  var evidence = State.new()
+  hear(edit evidence, [(1, 1110)])
+  expect evidence.carry_out(order(:retest), walk()) == :began(2)
+  without = plan.parse("account,zone\n1234,2\n", walk().codes)
+  expect row(evidence, without) == "unlisted 1 0 needs restore 1 x 3110"
+}
