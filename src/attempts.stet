@@ -14,6 +14,7 @@ fn has_control_char(text: Str) -> Bool {
 pub data Attempt {
   reports_before: Size = 0,  // How many of the device's reports belong to earlier attempts.
   retest_reason: Reason? = none,
+  skip_reason: Reason? = none,  // This counts only while the attempt is silent.
 }
 
 // A device's attempts. The last is its current one.
@@ -21,10 +22,10 @@ pub type Attempts = List<Attempt> where 1 <= it.size <= max_attempts
 
 // What the inspector asks to have done to a device.
 pub data Order { action: Action, device: DeviceId, reason: Reason }
-pub type Action = | retest
+pub type Action = retest | skip
 
-pub type Answer = began(attempt: Size) | refused(Refusal)
-pub type Refusal = not_listed | full | nothing_to_retest | too_many_attempts
+pub type Answer = began(attempt: Size) | skipped | refused(Refusal)
+pub type Refusal = not_listed | full | nothing_to_retest | not_silent | too_many_attempts
 
 // The part of a device's history that was counted during `attempts[at]`.
 pub fn reports_in(attempts: [Attempt], at: Size, history: [Entry]) -> List<Entry> {

@@ -76,3 +76,28 @@ test "a device that's dropped from the list has all its reports in one attempt" 
   without = plan.parse("account,zone\n1234,2\n", walk().codes)
   expect row(evidence, without) == "unlisted 1 0 needs restore 1 x 3110"
 }
+
+test "a skip lasts only while its attempt has none of the given codes" {
+  var evidence = State.new()
+  expect evidence.carry_out(order(:skip, reason: "Locked"), walk()) == :skipped
+  hear(edit evidence, [(1, 1602)])
+  expect row(evidence, walk()) == "skipped 0 0 Locked"
+  expect evidence.carry_out(order(:retest), walk()) == :refused(:nothing_to_retest)
+
+  hear(edit evidence, [(2, 3110)])
+  expect row(evidence, walk()) == "unfinished 0 1 restored, but never activated"
+  expect row(evidence, walk(CodePair { activation: 1137, restore: 3137 })) == "skipped 0 0 Locked"
+
+  expect evidence.carry_out(order(:retest), walk()) == :began(2)
+  expect row(evidence, walk()) == "silent 0 0 attempt 2"
+  expect evidence.carry_out(order(:skip, reason: "Too high"), walk()) == :skipped
+  expect row(evidence, walk()) == "skipped 0 0 attempt 2; Too high"
+}
+
+test "a skip gets the first refusal that applies" {
+  var evidence = State.new()
+  hear(edit evidence, [(1, 1110), (2, each(1110, 3110))])
+  expect evidence.carry_out(order(:skip, zone: 3), walk(), limit: 2) == :refused(:not_listed)
+  expect evidence.carry_out(order(:skip), walk(), limit: 2) == :refused(:full)
+  expect evidence.carry_out(order(:skip), walk(), limit: 3) == :refused(:not_silent)
+}

@@ -9,7 +9,7 @@ import ./state { State }
 import ./verdict { Entry }
 
 // In the order that they're shown, which puts what needs the inspector's attention first.
-type Standing = unfinished | silent | unlisted | passed
+type Standing = unfinished | silent | unlisted | skipped | passed
 
 type Row { device: DeviceId, standing: Standing, cells: List<Text> }
   // What the inspector reads is this device's account and zone, and this standing.
@@ -31,9 +31,11 @@ pub fn format(evidence: State, walk: Plan) -> Text {
   }
 
   rows = make_rows(evidence, walk)
+  skipped = count(rows, :skipped)
   summary = "{count(rows, :passed)} of {walk.labels.size} passed, "
     + "{count(rows, :unfinished)} unfinished, {count(rows, :silent)} silent, "
     + "{count(rows, :unlisted)} unlisted"
+    + if skipped > 0 { ", {skipped} skipped" } else { "" }
   var lines: List<List<Text>> = [headings]
   lines.append(rows.map(row => row.cells))
   warning = if evidence.report_count() >= state.max_reports { full_warning } else { "" }
@@ -58,14 +60,10 @@ fn make_rows(evidence: State, walk: Plan) -> List<Row> {
 
     invariant every listed, _ in walk.labels { _rest.has(listed) or has_row(rows, listed) }
 
+    made = evidence.attempts_of(device)
     reports = evidence.current_reports(device)
-    standing: Standing = match verdict.status(reports, walk.codes) {
-      :passed => :passed
-      :unfinished => :unfinished
-      :silent => :silent
-    }
-
-    rows.push(make_row(standing, device, label, evidence.attempts_of(device), reports, walk.codes))
+    standing = standing_of(made[made.size - 1], reports, walk.codes)
+    rows.push(make_row(standing, device, label, made, reports, walk.codes))
   }
 
   heard = evidence.devices()
@@ -88,6 +86,15 @@ fn make_rows(evidence: State, walk: Plan) -> List<Row> {
   rows.sorted_by(row => Int(row.standing))
 }
 
+// How one of a listed device's attempts stands, given the reports in it.
+fn standing_of(attempt: Attempt, reports: [Entry], pairs: Codes) -> Standing {
+  match verdict.status(reports, pairs) {
+    :passed => :passed
+    :unfinished => :unfinished
+    :silent => if attempt.skip_reason is none { :silent } else { :skipped }
+  }
+}
+
 spec fn has_row(rows: [Row], device: DeviceId) -> Bool {
   any row in rows { row.device == device }
 }
@@ -101,10 +108,12 @@ spec fn is_right(row: Row, evidence: State, walk: Plan) -> Bool {
   }
 
   status = verdict.status(reports, walk.codes)
+  is_marked = evidence.attempts_of(row.device).last()?.skip_reason is not none
   match row.standing {
     :passed => is_listed and status is :passed
     :unfinished => is_listed and status is :unfinished
-    :silent => is_listed and status is :silent
+    :silent => is_listed and status is :silent and not is_marked
+    :skipped => is_listed and status is :silent and is_marked
     :unlisted => not is_listed and status is not :silent
   }
 }
@@ -123,6 +132,11 @@ fn make_row(
   activations = history.count(entry => codes.is_activation(entry.code, pairs))
   restores = history.count(entry => codes.is_restore(entry.code, pairs))
   last_heard = if history.last() is some(entry) { to_the_second(entry.sent_at) } else { "-" }
+  remark = match made[made.size - 1].skip_reason {
+    some(reason) if standing is :skipped => reason
+    else => note(history, pairs)
+  }
+
   cells: List<Text> = [
     standing.name,
     device.account,
@@ -131,7 +145,7 @@ fn make_row(
     "{activations}",
     "{restores}",
     last_heard,
-    with_attempt(made.size, note(history, pairs)),
+    with_attempt(made.size, remark),
   ]
   Row { device, standing, cells }
 }

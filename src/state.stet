@@ -203,5 +203,11 @@ pub fn State.carry_out(edit self, order: Order, walk: Plan, limit: Size = max_re
       @attempts.put(key, made + [next])
       :began(made.size + 1)
     }
+    :skip => {
+      if not is_silent { return :refused(:not_silent) }
+      current = made.size - 1
+      @attempts.put(key, made[..current] + [Attempt { ..made[current], skip_reason: reason }])
+      :skipped
+    }
   }
 }
