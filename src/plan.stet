@@ -27,14 +27,30 @@ pub BadList is Shown {
 // `list` is CSV with the columns account and zone, and perhaps label.
 pub fn parse(list: Str, pairs: Codes) -> Plan {
   var labels = Map<DeviceId, Text>()
-  options = csv.RecordOptions { allow_missing: ["label"], trim_cells: true }
-  for row in csv.decode<ListRow>(list, ',', options) {
-    account = ids.parse_account(row.account) else panic("an AccountCell is an account")
-    device = DeviceId { account, zone: row.zone }
+  for row in parse_rows(list) {
+    device = row.device()
     if labels.has(device) { fail BadList.listed_twice(device) }
     labels[device] = row.label
   }
 
   if labels.is_empty() { fail BadList.empty }
   Plan { labels, codes: pairs }
+}
+
+// Reads these as two cells of a list, so that a command can name a device however the list does.
+pub fn parse_device(account: Str, zone: Str) -> DeviceId? {
+  var list = "account,zone\n"
+  csv.add_exact_row(edit list, [account, zone], ',')
+  rows = parse_rows(list) catch _ { return none }
+  rows.first()?.device()  // There's no row if both cells are blank.
+}
+
+fn parse_rows(list: Str) -> List<ListRow> {
+  options = csv.RecordOptions { allow_missing: ["label"], trim_cells: true }
+  csv.decode<ListRow>(list, ',', options)
+}
+
+fn ListRow.device(self) -> DeviceId {
+  account = ids.parse_account(@account) else panic("an AccountCell is an account")
+  DeviceId { account, zone: @zone }
 }
