@@ -6,6 +6,9 @@ The standard wasn't at hand, so the framing is written from memory and hasn't me
 - **Can a skipped device be retested?** We take it to be a silent device with a mark on it, so it gets
   `error: nothing to retest`. It needs no retest, since tripping it ends the skip. But there's no way
   to take back a skip that was a mistake.
+- **What should a command get if the disk fails and it may or may not have been saved,** as when a sync
+  fails? `error: not saved` promises that nothing changed, so we log the failure and close the
+  connection with no answer. A full disk does get `error: not saved`.
 
 ## Rules that must always hold
 1. A device never passes unless it has activated in its current attempt, and each activation in that

@@ -7,6 +7,7 @@ import server/config
 import server/listener
 import server/saved_state
 import ./codes { Codes }
+import ./control
 import ./inspector
 import ./intake { Tolerance }
 import ./plan { Plan }
@@ -18,6 +19,7 @@ import ./talk
 data Options is cli.Cli {
   listen: net.Address,  // where panels connect
   results_port: net.Port,  // where to read the results so far, from this machine only
+  control_port: net.Port?,  // where to send retest, skip and record, from this machine only
   devices: cli.File,  // the list of devices, as CSV with the columns account, zone and label
   codes: Codes,  // an activation code and its restore code, such as 1110:3110
   data: cli.File,  // the folder for this test's evidence (use a new one for each test)
@@ -55,6 +57,18 @@ fn serve_results(port: net.Port, walk: Plan) {
   if not has_listened { tasks.quit(1) }
 }
 
+fn serve_control(port: net.Port, walk: Plan) {
+  has_listened = listener.serve(
+    "127.0.0.1",
+    port,
+    control.options,
+    number => Console.line("commands go to 127.0.0.1:{number}"),
+    connection => control.handle_connection(edit connection, walk),
+    control.send_goodbye,
+  )
+  if not has_listened { tasks.quit(1) }
+}
+
 // The exit code is 2 for a bad option or list, 3 if the data is in use, 4 if it's damaged, and 1
 // for any other failure.
 fn main() {
@@ -71,6 +85,7 @@ fn main() {
       _ = tasks.all(
         () => serve_panels(options.listen, policy),
         () => serve_results(options.results_port, walk),
+        () => if options.control_port is some(port) { serve_control(port, walk) },
       )
     })
 

@@ -1,7 +1,7 @@
 // These tests run the real main on a simulated network, disk and clock.
 import tasks
 import server/scenarios {
-  checkpoint, close, connect_to, power_loss, run_command, send_sigterm, set_disk_fault, start,
+  checkpoint, close, connect_to, kill, power_loss, run_command, send_sigterm, set_disk_fault, start,
   stored_rows, wait, write_bytes,
 }
 import ./frame
@@ -276,5 +276,107 @@ test "a panel's last acknowledged copy of a report is acknowledged whenever it's
         }
       }
     }
+  })
+}
+
+fn with_control(scenario: fn()) {
+  settings = "{arguments} --control-port 9002"
+  scenarios.run(
+    main,
+    settings: settings.words().list(),
+    files: [("list.csv", list.bytes)],
+    scenario,
+  )
+}
+
+// Sends a line to the control port, and returns the answer.
+fn ask(line: Str, connection: Str = "control") -> Text {
+  connect_to(connection, 9002)
+  answer = send(connection, "{line}\n")
+  close(connection)
+  answer
+}
+
+test "a connection to the control port gives one command, which has to be a whole line" {
+  with_control(() => {
+    connect_to("dropped", 9002)
+    expect send("dropped", "skip 1234 2 Cut sh") == ""
+    close("dropped")
+
+    connect_to("split", 9002)
+    expect send("split", "skip 1234 1 Lo") == ""
+    reply = write_bytes("split", "cked\r\nskip 1234 2 Second\n", 2s)
+    expect reply.bytes().utf8_lossy() == "ok: skipped\n" and reply.is_closed()
+    expect summary() == "0 of 2 passed, 0 unfinished, 1 silent, 0 unlisted, 1 skipped"
+  })
+}
+
+test "a command that can't be saved changes nothing, and any other refusal comes first" {
+  with_control(() => {
+    expect send("panel", report(1, "1110 01 001")) == ack(1)
+    before = read_results()
+    set_disk_fault(:full)
+    expect ask("retest 1234 1 Mended") == "error: not saved\n"
+    expect ask("skip 1234 2 Locked") == "error: not saved\n"
+    expect ask("skip 1234 3 Locked") == "error: not listed\n"
+    expect ask("skip 1234 1 Locked") == "error: not silent\n"
+    expect ask("retest 1234 2 Mended") == "error: nothing to retest\n"
+    expect read_results() == before
+
+    set_disk_fault(:ok)
+    kill()
+    start([])
+    expect read_results() == before
+    expect ask("retest 1234 1 Mended") == "ok: attempt 2\n"
+  })
+}
+
+test "a command that may or may not have been saved gets no answer" {
+  with_control(() => {
+    set_disk_fault(:error)
+    connect_to("control", 9002)
+    reply = write_bytes("control", "skip 1234 2 Locked\n", 2s)
+    expect reply.bytes().is_empty() and reply.is_closed()
+  })
+}
+
+// This runs many times, with a crash, a power loss or a bad disk at each write and sync in turn.
+test "whatever fails, a command that got ok is kept, and one that got an error isn't" {
+  with_control(() => {
+    (line, ok, note) = each(
+      ("retest 1234 1 Mended", "ok: attempt 2\n", "attempt 2"),
+      ("skip 1234 2 Locked", "ok: skipped\n", "Locked"),
+    )
+    expect send("panel", report(1, "1110 01 001")) == ack(1)
+    answer = simulate(() => ask(line))
+    if each(true, false) { power_loss() } else { kill() }
+    start(arguments.words().map(word => copy word))  // It needn't have a control port now.
+
+    expect saved_count() == 1
+    if answer != "" {
+      expect answer == if read_results().contains(note) { ok } else { "error: not saved\n" }
+    }
+  })
+}
+
+test "commands and a report that arrive at once take effect one at a time" {
+  with_control(() => {
+    expect send("panel", report(1, "1110 01 001")) == ack(1)
+    restore = report(2, "3110 01 001")
+    replies = simulate(only: [], () => tasks.map_index(4, i => {
+      if i == 0 { send("path", restore) } else { ask("retest 1234 1 Mended", "control-{i}") }
+    }))
+
+    // A second retest is accepted only if the restore came between the two.
+    expect replies[0] == ack(2) and saved_count() == 2
+    answers = replies[1..].filter(answer => answer != "error: nothing to retest\n").sorted()
+    expect answers
+      == if read_results().contains("attempt 3") {
+        ["ok: attempt 2\n", "ok: attempt 3\n"]
+      } else {
+        ["ok: attempt 2\n"]
+      }
+
+    expect summary().starts_with("0 of 2 passed")
   })
 }

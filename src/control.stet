@@ -1,0 +1,49 @@
+// Handles a connection to the control port, which sends one command, is answered and is closed.
+import net
+import server/listener
+import server/rules
+import ./attempts { Order }
+import ./command
+import ./plan { Plan }
+import ./state { database }
+
+// A command takes under 1 KB, unless it's padded with spaces or zeros.
+const max_line_size = 1 << 20
+
+const bad_command = "error: bad command\n"
+const not_saved = "error: not saved\n"
+
+pub const options: listener.Options = listener.Options {
+  accept_queue_timeout: forever,
+  shutdown_timeout: 4s,
+  files_per_connection: 0,
+}
+
+pub fn handle_connection(edit connection: listener.Connection, walk: Plan) {
+  connection.mark_idle()  // A shutdown doesn't wait for a command that hasn't come.
+  answer = match command.parse(connection.read_line(max_line_size)) {
+    some(:order(order)) => save(order, walk)
+    else => bad_command
+  }
+
+  connection.send(answer)
+}
+
+pub fn send_goodbye(socket: net.Conn, reason: listener.EndReason) {
+  if reason is :too_long | :closed { _ = Net.write(socket, bad_command) }
+}
+
+// The order is checked and carried out in one change, so that no report can come between the two.
+fn save(order: Order, walk: Plan) -> Text {
+  answer = database.change(
+    rules.no_caller(),
+    (evidence, _) => evidence.carry_out(order, walk),
+  ) catch e {
+    Log.line("can't save a {order.action.name}: {e}")
+
+    // A refusal means that nothing changed. If the store can't tell, say nothing, as in a crash.
+    return if e.had_no_effect() { not_saved } else { "" }
+  }
+
+  command.format_answer(answer)
+}
