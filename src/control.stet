@@ -1,10 +1,12 @@
 // Handles a connection to the control port, which sends one command, is answered and is closed.
+import cores
 import net
 import server/listener
 import server/rules
 import ./attempts { Order }
 import ./command
 import ./plan { Plan }
+import ./record
 import ./state { database }
 
 // A command takes under 1 KB, unless it's padded with spaces or zeros.
@@ -23,7 +25,8 @@ pub fn handle_connection(edit connection: listener.Connection, walk: Plan) {
   connection.mark_idle()  // A shutdown doesn't wait for a command that hasn't come.
   answer = match command.parse(connection.read_line(max_line_size)) {
     some(:order(order)) => save(order, walk)
-    else => bad_command
+    some(:record) => make_record(walk)
+    none => bad_command
   }
 
   connection.send(answer)
@@ -46,4 +49,11 @@ fn save(order: Order, walk: Plan) -> Text {
   }
 
   command.format_answer(answer)
+}
+
+fn make_record(walk: Plan) -> Text {
+  evidence = database.state()
+
+  // Panels are still answered while this runs.
+  cores.compute(() => record.format(evidence, walk)) else fail listener.EndReason.aborted
 }

@@ -380,3 +380,10 @@ test "commands and a report that arrive at once take effect one at a time" {
     expect summary().starts_with("0 of 2 passed")
   })
 }
+
+test "the record is sent on the control port" {
+  with_control(() => {
+    expect ask("skip 1234 2 Locked") == "ok: skipped\n"
+    expect ask("record").ends_with("\n1234,002,Stair pull station,1,skipped,0,0,,,,Locked\n")
+  })
+}

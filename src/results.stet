@@ -9,7 +9,7 @@ import ./state { State }
 import ./verdict { Entry }
 
 // In the order that they're shown, which puts what needs the inspector's attention first.
-type Standing = unfinished | silent | unlisted | skipped | passed
+pub type Standing = unfinished | silent | unlisted | skipped | passed
 
 type Row { device: DeviceId, standing: Standing, cells: List<Text> }
   // What the inspector reads is this device's account and zone, and this standing.
@@ -20,8 +20,8 @@ const headings: List<Text> = [
   "STATUS", "ACCOUNT", "ZONE", "LABEL", "ACTIVATIONS", "RESTORES", "LAST HEARD", "NOTE",
 ]
 
-const full_warning =
-  "FULL: new reports are refused, so a device that passed may be in alarm again\n"
+pub const full_warning: Text =
+  "FULL: new reports are refused, so a device that passed may be in alarm again"
 
 pub fn format(evidence: State, walk: Plan) -> Text {
   // The table has the rows of `make_rows`, and no others.
@@ -38,7 +38,7 @@ pub fn format(evidence: State, walk: Plan) -> Text {
     + if skipped > 0 { ", {skipped} skipped" } else { "" }
   var lines: List<List<Text>> = [headings]
   lines.append(rows.map(row => row.cells))
-  warning = if evidence.report_count() >= state.max_reports { full_warning } else { "" }
+  warning = if evidence.report_count() >= state.max_reports { "{full_warning}\n" } else { "" }
   "{summary}\n{warning}\n{unicode.format_table(lines, [])}"
 }
 
@@ -87,7 +87,7 @@ fn make_rows(evidence: State, walk: Plan) -> List<Row> {
 }
 
 // How one of a listed device's attempts stands, given the reports in it.
-fn standing_of(attempt: Attempt, reports: [Entry], pairs: Codes) -> Standing {
+pub fn standing_of(attempt: Attempt, reports: [Entry], pairs: Codes) -> Standing {
   match verdict.status(reports, pairs) {
     :passed => :passed
     :unfinished => :unfinished
@@ -150,7 +150,7 @@ fn make_row(
   Row { device, standing, cells }
 }
 
-fn to_the_second(moment: Moment) -> Text { time.Timestamp.of(moment).format_fixed(0) }
+pub fn to_the_second(moment: Moment) -> Text { time.Timestamp.of(moment).format_fixed(0) }
 
 fn with_attempt(number: Size, remark: Str) -> Text {
   if number == 1 { return remark }

@@ -1,0 +1,58 @@
+import ./attempts { Order }
+import ./codes { CodePair }
+import ./helpers { report }
+
+const fire: Codes = [CodePair { activation: 1110, restore: 3110 }]
+const tamper: Codes = [CodePair { activation: 1137, restore: 3137 }]
+
+fn rows(evidence: State, walk: Plan) -> Text { format(evidence, walk).lines()[1..].join("\n") }
+
+test "listed devices come in the list's order, and then unlisted ones in the table's" {
+  var evidence = State.new()
+  _ = evidence.record(report("5678", 1, "1110 01 001", 1s))
+  _ = evidence.record(report("1234", 1, "3110 01 005", 2s))
+  _ = evidence.record(report("1234", 2, "1602 00 000", 3s))
+  walk = plan.parse("account,zone,label\n1234,9,\"6\"\" valve, west\"\n1234,2,-1 floor\n", fire)
+  expect rows(evidence, walk) == """
+    1234,009,"6"" valve, west",1,silent,0,0,,,,
+    1234,002,-1 floor,1,silent,0,0,,,,
+    1234,005,,1,unlisted,0,1,,1970-01-01T00:00:02Z,,
+    5678,001,,1,unlisted,1,0,1970-01-01T00:00:01Z,,,
+    """
+}
+
+test "first and last go by arrival, and not by timestamp" {
+  var evidence = State.new()
+  for at, code in [1602, 1110, 1110, 3110, 3110, 1602] {
+    _ = evidence.record(report("1234", at, "{code} 01 001", 9s - 1s * at))
+  }
+
+  expect rows(evidence, plan.parse("account,zone\n1234,1\n", fire))
+    == "1234,001,,1,unfinished,2,2,1970-01-01T00:00:08Z,1970-01-01T00:00:05Z,,"
+}
+
+test "every attempt is judged by the list and the codes that are given now" {
+  list = "account,zone\n1234,1\n"
+  walk = plan.parse(list, fire)
+  device = DeviceId { account: "1234", zone: 1 }
+  var evidence = State.new()
+  expect evidence.carry_out(Order { action: :skip, device, reason: "Locked" }, walk) == :skipped
+  _ = evidence.record(report("1234", 1, "1110 01 001", 1s))
+  expect evidence.carry_out(Order { action: :retest, device, reason: "Stuck" }, walk) == :began(2)
+  _ = evidence.record(report("1234", 2, "1137 01 001", 2s))
+  _ = evidence.record(report("1234", 3, "3137 01 001", 3s))
+  expect evidence.carry_out(Order { action: :skip, device, reason: "Late" }, walk) == :skipped
+
+  expect rows(evidence, walk) == """
+    1234,001,,1,unfinished,1,0,1970-01-01T00:00:01Z,,,
+    1234,001,,2,skipped,0,0,,,Stuck,Late
+    """
+  expect rows(evidence, plan.parse(list, tamper)) == """
+    1234,001,,1,skipped,0,0,,,,Locked
+    1234,001,,2,passed,1,1,1970-01-01T00:00:02Z,1970-01-01T00:00:03Z,Stuck,
+    """
+  expect rows(evidence, plan.parse("account,zone\n1234,2\n", fire + tamper)) == """
+    1234,002,,1,silent,0,0,,,,
+    1234,001,,1,unlisted,2,1,1970-01-01T00:00:01Z,1970-01-01T00:00:03Z,,
+    """
+}
