@@ -1,8 +1,8 @@
 // These tests run the real main on a simulated network, disk and clock.
 import tasks
 import server/scenarios {
-  checkpoint, close, connect_to, kill, power_loss, run_command, send_sigterm, set_disk_fault, start,
-  stored_rows, wait, write_bytes,
+  checkpoint, close, connect_to, kill, move_clock, power_loss, run_command, send_sigterm,
+  set_disk_fault, start, stored_rows, wait, write_bytes,
 }
 import ./frame
 import ./timestamp
@@ -385,5 +385,101 @@ test "the record is sent on the control port" {
   with_control(() => {
     expect ask("skip 1234 2 Locked") == "ok: skipped\n"
     expect ask("record").ends_with("\n1234,002,Stair pull station,1,skipped,0,0,,,,Locked\n")
+  })
+}
+
+// The table's rows, with a | between cells.
+fn table_rows() -> List<Text> {
+  read_results().lines()[3..].map(line => {
+    line.split_text("  ").map(cell => cell.trim()).filter(cell => cell != "").join("|")
+  })
+}
+
+// Panel 1234 sends a report that's stamped with this time on 6 January 2027, and gets its ACK.
+fn hear(zone: Int, code: Int, sequence: Int, time: Str) {
+  event = "{code} 01 {zone.zero_pad(3)}"
+  body = "\"ADM-CID\"{sequence.zero_pad(4)}L0#1234[#1234|{event}]_{time},01-06-2027"
+  expect send("panel", frame.wrap(body)) == ack(sequence)
+  close("panel")
+}
+
+test "a walk with retests and a skip gives its record, and outlasts a crash and a change of list" {
+  shorter = "account,zone,label\n1234,1,\"Lobby smoke, east\"\n1234,3,Attic heat\n"
+  whole = shorter.replace("1234,3", "1234,2,Pull station\n1234,3")
+  files = [("list.csv", whole.bytes), ("shorter.csv", shorter.bytes)]
+  settings = "{arguments} --control-port 9002 --tolerance 1h"
+  scenarios.run(main, settings: settings.words().list(), files: files, () => {
+    move_clock(Moment.from_seconds(1_799_237_400) - Clock.now())  // 12:10:00 on that day
+
+    hear(2, 1110, 1, "12:00:00")
+    hear(2, 1110, 2, "12:00:05")
+    hear(2, 3110, 3, "12:00:10")
+    expect table_rows()[0].starts_with("unfinished|1234|002|")
+    expect ask("retest 1234 2 Pulled twice") == "ok: attempt 2\n"
+    expect table_rows()[1] == "silent|1234|002|Pull station|0|0|-|attempt 2"
+    expect ask("retest 1234 2 Pulled twice") == "error: nothing to retest\n"
+
+    hear(2, 1110, 2, "12:00:05")
+    hear(2, 3110, 3, "12:00:10")
+    expect table_rows()[1] == "silent|1234|002|Pull station|0|0|-|attempt 2"
+    hear(2, 1110, 4, "12:01:00")
+    hear(2, 3110, 5, "12:01:05")
+    pull_station = "passed|1234|002|Pull station|1|1|2027-01-06T12:01:05Z|attempt 2"
+    expect table_rows()[2] == pull_station
+
+    hear(1, 1110, 6, "12:02:00")
+    hear(1, 3110, 7, "12:02:05")
+    expect table_rows()[1].starts_with("passed|1234|001|")
+    hear(44, 1110, 8, "12:02:10")
+    expect ask(`retest 1234 001 New head, type "B"`) == "ok: attempt 2\n"
+    hear(1, 1110, 6, "12:08:00")
+    hear(1, 3110, 7, "12:08:05")
+    lobby = "1234|001|Lobby smoke, east"
+    expect table_rows()[0]
+      == "unfinished|{lobby}|1|1|2027-01-06T12:08:05Z|attempt 2; needs a new activation"
+    hear(1, 1110, 9, "12:09:00")
+    hear(1, 3110, 10, "12:09:05")
+    expect table_rows()[2] == "passed|{lobby}|2|2|2027-01-06T12:09:05Z|attempt 2"
+
+    expect ask("skip 1234 3 No ladder") == "ok: skipped\n"
+    expect ask("skip 1234 3 Room locked") == "ok: skipped\n"
+    expect summary() == "2 of 3 passed, 0 unfinished, 0 silent, 1 unlisted, 1 skipped"
+    expect table_rows().map(row => row.split('|').list()[2]).join(" ") == "044 003 001 002"
+    expect table_rows()[1] == "skipped|1234|003|Attic heat|0|0|-|Room locked"
+
+    before = read_results()
+    for line in ["retest 1234 2", "skip 1234 1000 Typo", "pass 1234 3 Looks fine"] {
+      expect ask(line) == "error: bad command\n"
+    }
+
+    expect ask("retest 1234 44 Stray") == "error: not listed\n"
+    expect ask("skip 1234 2 Too high") == "error: not silent\n"
+    expect read_results() == before
+
+    kill()
+    start([])
+    expect read_results() == before
+    expect ask("record") == """
+      account,zone,label,attempt,status,activations,restores,first_activation,last_restore,retest_reason,skip_reason
+      1234,001,"Lobby smoke, east",1,passed,1,1,2027-01-06T12:02:00Z,2027-01-06T12:02:05Z,,
+      1234,001,"Lobby smoke, east",2,passed,2,2,2027-01-06T12:08:00Z,2027-01-06T12:09:05Z,"New head, type ""B""\",
+      1234,002,Pull station,1,unfinished,2,1,2027-01-06T12:00:00Z,2027-01-06T12:00:10Z,,
+      1234,002,Pull station,2,passed,1,1,2027-01-06T12:01:00Z,2027-01-06T12:01:05Z,Pulled twice,
+      1234,003,Attic heat,1,skipped,0,0,,,,Room locked
+      1234,044,,1,unlisted,1,0,2027-01-06T12:02:10Z,,,
+
+      """
+
+    hear(3, 1110, 11, "12:10:00")
+    expect table_rows()[0]
+      == "unfinished|1234|003|Attic heat|1|0|2027-01-06T12:10:00Z|needs restore 1 x 3110"
+    expect summary() == "2 of 3 passed, 1 unfinished, 0 silent, 1 unlisted"
+    expect ask("record").lines()[5]
+      == "1234,003,Attic heat,1,unfinished,1,0,2027-01-06T12:10:00Z,,,"
+
+    start(settings.replace("list.csv", "shorter.csv").words().map(word => copy word))
+    expect table_rows()[1] == "unlisted|1234|002|3|2|2027-01-06T12:01:05Z|needs restore 1 x 3110"
+    start(settings.words().map(word => copy word))
+    expect table_rows()[3] == pull_station
   })
 }
