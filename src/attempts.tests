@@ -101,3 +101,34 @@ test "a skip gets the first refusal that applies" {
   expect evidence.carry_out(order(:skip), walk(), limit: 2) == :refused(:full)
   expect evidence.carry_out(order(:skip), walk(), limit: 3) == :refused(:not_silent)
 }
+
+type LateStep = trip | restore | resend(which: u8) | pause | retest
+
+test "however late its resends are, a device passes only if it's tripped and restored anew" (
+  steps: List<LateStep>,
+) {
+  var evidence = State.new(), sent = List<(Int, Int)>(), now = 0s, trips = 0, open = 0
+  for at, step in steps.first_items(10_000) {  // Each needs a sequence number of its own.
+    match step {
+      :trip | :restore => {
+        if step is :trip { trips += 1 }
+        open = if step is :trip { open + 1 } else { max(open - 1, 0) }
+        sent.push((at, if step is :trip { 1110 } else { 3110 }))
+        hear(edit evidence, sent.last_items(1), now)
+      }
+      :resend(which) => if sent.size > 0 {
+        hear(edit evidence, [sent[Int(which) % sent.size]], now)
+      }
+      :pause => now += 10m
+      :retest => if evidence.carry_out(order(:retest), walk()) is :began(_) {
+        trips = 0
+        open = 0
+      }
+    }
+
+    expect (trips > 0 and open == 0) or not row(evidence, walk()).starts_with("passed")
+  }
+
+  hear(edit evidence, sent, now + 10m)
+  expect (trips > 0 and open == 0) or not row(evidence, walk()).starts_with("passed")
+}

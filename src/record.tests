@@ -56,3 +56,72 @@ test "every attempt is judged by the list and the codes that are given now" {
     1234,001,,1,unlisted,2,1,1970-01-01T00:00:01Z,1970-01-01T00:00:03Z,,
     """
 }
+
+type Bit = Int where 0 <= it <= 1
+type Step = send(zone: Bit, is_trip: Bool) | resend(which: u8) | retest(zone: Bit) | skip(zone: Bit)
+
+// What the inspector would write down about one attempt.
+data Tally { trips: Int = 0, restores: Int = 0, open: Int = 0, began: Text = "", skip: Text = "" }
+
+fn Tally.is_silent(self) -> Bool { @trips + @restores == 0 }
+
+fn Tally.status(self) -> Str {
+  if @is_silent() {
+    return if @skip == "" { "silent" } else { "skipped" }
+  }
+
+  if @trips > 0 and @open == 0 { "passed" } else { "unfinished" }
+}
+
+test "any walk, with commands and resends, agrees with a tally of each attempt" (
+  steps: List<Step>,
+) {
+  walk = plan.parse("account,zone\n1234,0\n1234,1\n", fire)
+  var evidence = State.new(), sent = List<(Int, Text)>()
+  var tallies: List<List<Tally>> = [[Tally {}], [Tally {}]]
+  for at, step in steps.first_items(190) {  // These reach neither attempt 99 nor five minutes.
+    match step {
+      :send(zone, is_trip) => {
+        edit tally = tallies[zone][tallies[zone].size - 1]
+        if is_trip { tally.trips += 1 } else { tally.restores += 1 }
+        tally.open = if is_trip { tally.open + 1 } else { max(tally.open - 1, 0) }
+        tally.skip = ""
+        event = if is_trip { "1110 01 00{zone}" } else { "3110 01 00{zone}" }
+        expect evidence.record(report("1234", at, event, 1s * at)) == :counted
+        sent.push((at, event))
+      }
+      :resend(which) => {
+        if sent.is_empty() { continue }
+        (sequence, event) = sent[Int(which) % sent.size]
+        expect evidence.record(report("1234", sequence, event, 1s * at)) == :repeat
+      }
+      :retest(zone) | :skip(zone) => {
+        edit made = tallies[zone]
+        is_silent = made[made.size - 1].is_silent()
+        if step is :skip(_) and is_silent { made[made.size - 1].skip = "{at}" }
+        if step is :retest(_) and not is_silent { made.push(Tally { began: "{at}" }) }
+        order = Order {
+          action: if step is :skip(_) { :skip } else { :retest },
+          device: DeviceId { account: "1234", zone },
+          reason: "{at}",
+        }
+
+        _ = evidence.carry_out(order, walk)
+      }
+    }
+  }
+
+  var expected = List<Text>()
+  shown =
+    results.format(evidence, walk).lines()[3..].map(line => line.words().list()[..5].join(" "))
+  for zone, made in tallies {
+    for at, tally in made {
+      counts = "{tally.trips} {tally.restores}"
+      expected.push("00{zone} {at + 1} {tally.status()} {counts} {tally.began} {tally.skip}")
+      if at == made.size - 1 { expect shown.has("{tally.status()} 1234 00{zone} {counts}") }
+    }
+  }
+
+  filed = csv.rows(format(evidence, walk), ',')
+  expect filed[1..].map(cells => (cells[1..2] + cells[3..7] + cells[9..]).join(" ")) == expected
+}

@@ -14,6 +14,7 @@ PORT = int(os.environ["PORT"])
 ACCOUNTS = [f"A{number:03}" for number in range(100)]
 ZONES = 1000
 REPORTS_PER_PANEL = 2500  # Together they send 250,000, which is the limit.
+REASON = "\N{FIRE}" * 200  # The longest that there can be.
 
 
 def crc_of_byte(value):
@@ -49,21 +50,27 @@ def exchange(port, sent=b""):
         return connection.makefile("rb").read()
 
 
+def ask(line):
+    return exchange(PORT + 2, f"{line}\n".encode()).decode()
+
+
 def start():
     command = [os.environ["PROGRAM"], "--listen", f"127.0.0.1:{PORT}", "--data", "data"]
     command += ["--results-port", str(PORT + 1), "--devices", "list.csv"]
-    command += ["--codes", "1110:3110", "--tolerance", "10m"]
+    command += ["--codes", "1110:3110", "--tolerance", "10m", "--control-port", str(PORT + 2)]
     with open("output.txt", "w") as output:
         server = subprocess.Popen(command, stdout=output)
-    while server.poll() is None and len(open("output.txt").readlines()) < 3:
+    while server.poll() is None and len(open("output.txt").readlines()) < 4:
         time.sleep(0.1)
     assert server.poll() is None, "the receiver didn't start"
     return server
 
 
 def walk(account):
-    """Trips and restores every zone, and then trips the first 500 again."""
+    """Trips and restores every zone, and then retests zone 0 and trips the first 500 again."""
     for first in range(0, REPORTS_PER_PANEL, 500):
+        if first == 2000:
+            assert ask(f"retest {account} 0 {REASON}") == "ok: attempt 2\n"
         code = 3110 if 1000 <= first < 2000 else 1110
         batch = range(first, first + 500)
         sent = b"".join(report(account, at + 1, code, at % ZONES) for at in batch)
@@ -86,6 +93,13 @@ try:
     except (ConnectionError, BrokenPipeError):
         pass
 
+    # Nor can it give a command, and nor can a line that's unfinished or too long.
+    for sent in (b"POST / HTTP/1.1\r\nHost: a\r\n\r\nskip A000 1 Forged\n", b"skip A000 1 Cut sh"):
+        assert exchange(PORT + 2, sent) == b"error: bad command\n"
+    assert ask("skip A000 1 Locked".ljust(2**20 + 1)) == "error: bad command\n"
+    assert ask("skip A000 2 Locked".ljust(2**20)) == "ok: skipped\n"
+    assert ask("record").count("skipped") == 1
+
     with ThreadPoolExecutor(len(ACCOUNTS)) as pool:
         list(pool.map(walk, ACCOUNTS))
 
@@ -102,8 +116,13 @@ try:
     assert lines[0] == "50000 of 100000 passed, 50000 unfinished, 0 silent, 0 unlisted", lines[0]
     assert lines[1].startswith("FULL") and len(lines) == 100_004
 
+    assert ask("retest A000 1 Late") == ask("skip A000 1 Late") == "error: full\n"
+    record = ask("record").splitlines()
+    assert len(record) == 100_102 and record[-1] == f',,"{lines[1]}",,,,,,,,'
+    assert sum(",2,unfinished,1,0," in row and row.endswith(f",{REASON},") for row in record) == 100
+
     server.send_signal(signal.SIGINT)
     assert server.wait(timeout=60) == 0
-    assert open("output.txt").read().endswith(results)
+    assert open("output.txt", encoding="utf-8").read().endswith(results)
 finally:
     server.kill()
