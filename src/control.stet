@@ -3,11 +3,12 @@ import cores
 import net
 import server/listener
 import server/rules
-import ./attempts { Order }
+import server/saved_state
+import ./attempts { Answer, Order }
 import ./command
 import ./plan { Plan }
 import ./record
-import ./state { database }
+import ./state { database, State }
 
 // A command takes under 1 KB, unless it's padded with spaces or zeros.
 const max_line_size = 1 << 20
@@ -38,10 +39,18 @@ pub fn send_goodbye(socket: net.Conn, reason: listener.EndReason) {
 
 // The order is checked and carried out in one change, so that no report can come between the two.
 fn save(order: Order, walk: Plan) -> Text {
-  answer = database.change(
-    rules.no_caller(),
-    (evidence, _) => evidence.carry_out(order, walk),
-  ) catch e {
+  // The answer is ok only once the store has saved what `carry_out` did with this order.
+  claim before State.carry_out(_, given, _, limit) { given == order and limit == state.max_reports }
+  claim result == ""
+    or result == not_saved
+    or (last saved_state.Database<State>.change<Answer>(_, _) returned saved
+      and result == command.format_answer(saved))
+
+  answer = database.change(rules.no_caller(), (evidence, _) => {
+    claim last State.carry_out returned outcome and result == outcome
+
+    evidence.carry_out(order, walk)
+  }) catch e {
     Log.line("can't save a {order.action.name}: {e}")
 
     // A refusal means that nothing changed. If the store can't tell, say nothing, as in a crash.

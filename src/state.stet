@@ -10,7 +10,7 @@ import ./plan { Plan }
 import ./repeats { Sighting }
 import ./verdict { Entry }
 
-part proofs/filing, proofs/resends
+part proofs/filing, proofs/resends, proofs/retests
 
 // This is room for 10,000 devices to be tested a dozen times each.
 pub const max_reports = 250_000
@@ -46,6 +46,7 @@ pub State is saved_state.Stored {
 
     if not tx.skips_proof {
       proved require if before.is_valid() { after.is_valid() }
+      proved require if before.is_valid() and before.attempts_fit() { after.attempts_fit() }
     }
   }
 }
@@ -57,7 +58,14 @@ pub spec fn State.is_valid(self) -> Bool {
   }
 }
 
-pub proof fn new_state_is_valid() { claim State {}.is_valid() }
+// No attempt begins past the end of its device's history.
+pub spec fn State.attempts_fit(self) -> Bool {
+  every device: DeviceId {
+    every attempt in @attempts_of(device) { attempt.reports_before <= @filed_under(device).size }
+  }
+}
+
+pub proof fn new_state_is_valid() { claim State {}.is_valid() and State {}.attempts_fit() }
 
 spec fn State.counted_from(self, account: Account) -> Int {
   @panels.row(account)?.reports_counted else 0
@@ -72,6 +80,18 @@ pub spec fn State.filed_under(self, device: DeviceId) -> [Entry] {
 spec fn State.rows_under(self, device: DeviceId) -> [(EntryKey, Entry)] {
   opaque
   @entries.entries().filter(row => row.0.0 == device.account and row.0.1 == device.zone)
+}
+
+// The entries in one of a device's attempts, which are numbered from 1.
+pub spec fn State.filed_in(self, device: DeviceId, number: Int) -> [Entry] {
+  filed = @filed_under(device)
+  start = @attempts_of(device).get(number - 1)?.reports_before else return []
+  end = @attempts_of(device).get(number)?.reports_before else filed.size
+  if start <= end <= filed.size { filed[start..end] } else { [] }
+}
+
+pub spec fn State.filed_in_current(self, device: DeviceId) -> [Entry] {
+  @filed_in(device, @attempts_of(device).size)
 }
 
 pub type Outcome = counted | repeat | no_room
@@ -100,6 +120,10 @@ pub fn State.record(edit self, report: Report, limit: Size = max_reports) -> Out
       }
     }
   }
+
+  // A report neither begins an attempt nor moves the start of one.
+  claim identical(@attempts, old @attempts)
+  claim if (old self).is_valid() and (old self).attempts_fit() { @attempts_fit() }
 
   // A report is turned away only at the limit, which is never exceeded.
   claim if old @entries.size() < limit { result is not :no_room } else { result is not :counted }
@@ -183,11 +207,70 @@ pub fn State.attempts_of(self, device: DeviceId) -> Attempts {
 
 // The reports in a device's current attempt, in the order that they arrived.
 pub fn State.current_reports(self, device: DeviceId) -> List<Entry> {
+  claim result == @filed_in_current(device)
+
   made = @attempts_of(device)
   attempts.reports_in(made, made.size - 1, @history(device))
 }
 
 pub fn State.carry_out(edit self, order: Order, walk: Plan, limit: Size = max_reports) -> Answer {
+  // No command loses a report, or has any say in what's a repeat. A refused one changes nothing.
+  claim identical(self, State { ..old self, attempts: @attempts })
+  claim if result is :refused(_) { identical(self, old self) }
+
+  // Nor does one affect another device, alter an earlier attempt, or move a report to another.
+  claim every other: DeviceId {
+    other == order.device or @attempts_of(other) == (old self).attempts_of(other)
+  }
+
+  claim every at in 0..(old self).attempts_of(order.device).size - 1 {
+    @attempts_of(order.device).get(at) == (old self).attempts_of(order.device).get(at)
+  }
+
+  claim every any_device: DeviceId {
+    every number: Int {
+      @filed_in(any_device, number) == (old self).filed_in(any_device, number)
+    }
+  }
+
+  claim if (old self).attempts_fit() { @attempts_fit() }
+
+  // A command that's carried out leaves its device silent, so it can't make it pass.
+  claim if result is not :refused(_) { @is_silent(order.device, walk) }
+
+  // A retest adds an empty attempt that isn't skipped, and a skip marks the current one.
+  claim if result is :began(number) {
+    added = @attempts_of(order.device).last()
+    number == (old self).attempts_of(order.device).size + 1
+      and number == @attempts_of(order.device).size
+      and added?.retest_reason == order.reason
+      and added?.skip_reason is none
+      and @filed_in_current(order.device).size == 0
+  }
+
+  claim if result is :skipped {
+    @attempts_of(order.device).size == (old self).attempts_of(order.device).size
+      and @attempts_of(order.device).last()?.skip_reason == order.reason
+  }
+
+  // It gets the first refusal that applies, and is carried out if none does.
+  claim if not walk.labels.has(order.device) {
+    result is :refused(:not_listed)
+  } else if old @entries.size() >= limit {
+    result is :refused(:full)
+  } else {
+    match (order.action, (old self).is_silent(order.device, walk)) {
+      (:retest, true) => result is :refused(:nothing_to_retest)
+      (:skip, false) => result is :refused(:not_silent)
+      (:skip, true) => result is :skipped
+      (:retest, false) => if (old self).attempts_of(order.device).size == 99 {
+        result is :refused(:too_many_attempts)
+      } else {
+        result is :began(_)
+      }
+    }
+  }
+
   Order { action, device, reason } = order
   if not walk.labels.has(device) { return :refused(:not_listed) }
   if @entries.size() >= limit { return :refused(:full) }
