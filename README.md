@@ -41,9 +41,10 @@ passed      1234     001   Lobby smoke         1            1         2027-01-06
 | Status | The device |
 |-|-|
 | passed | has activated, and each activation has had a later restore of its own |
-| unfinished | is owed a restore, or has restored without ever activating |
+| unfinished | is owed a restore, has restored without activating, or has only activations that may be resends |
 | silent | has sent none of the given codes |
 | unlisted | has sent one of them, but isn't on the list |
+| skipped | is silent, and you've marked it as not tested |
 
 For a real panel:
 - Listen on an address that it can reach, such as `:9000`. Unencrypted DC-09 has no sign-in, so
@@ -54,6 +55,52 @@ For a real panel:
   its reports by the list and codes that you give now, so you can correct those partway through.
 - Each report is printed as it arrives, and each refused frame is logged with the reason. Ctrl-C
   prints the final results.
+- **A restarted panel's alarm can be mistaken for a resend, leaving the device passed** while it's in
+  alarm, with no warning. That can happen if the panel gives it the same sequence number as that
+  device's earlier alarm, within five minutes or after its clock is set back. So if a panel restarts,
+  check on the panel itself that nothing is in alarm.
+
+## Retesting, skipping and the record
+
+Add `--control-port 9002`, which is for this machine only, and has no sign-in for its users. Each
+connection sends one line, gets the answer and is closed. In bash:
+
+```sh
+ask() { { echo "$*" >&3; cat <&3; } 3<> /dev/tcp/127.0.0.1/9002; }
+ask retest 1234 2 Replaced the switch   # ok: attempt 2
+ask skip 1234 3 Room locked             # ok: skipped
+ask record > record.csv
+```
+
+- **`retest ACCOUNT ZONE REASON`** begins a device's next attempt. Its row is then judged on that
+  attempt alone, so it needs a new activation, and its note begins `attempt N`.
+- **`skip ACCOUNT ZONE REASON`** marks a silent device as not tested, until it sends one of the given
+  codes. Skipping again replaces the reason.
+- **`record`** gives CSV with a row for each attempt of each listed device, and then one for each
+  unlisted device. A full data folder adds the FULL warning as a last row. Cells are exactly as they
+  were given, so import them into a spreadsheet as text, or it may drop zeros or run one as a formula.
+
+A reason has 1 to 200 characters, and no control characters. A refused command changes nothing, and
+gets the first of these that applies:
+
+| Answer | For |
+|-|-|
+| `error: bad command` | a line that isn't one of those three |
+| `error: not listed` | a device that isn't on the list |
+| `error: full` | a retest or skip once the data folder is full |
+| `error: nothing to retest` | retesting a silent or skipped device |
+| `error: not silent` | skipping a passed or unfinished one |
+| `error: too many attempts` | retesting in attempt 99 |
+| `error: not saved` | a command that couldn't be saved, as on a full disk |
+
+A command that gets no answer may or may not have been saved, so look at the record.
+
+**A report belongs to the attempt during which it's counted, even if it was made earlier.** So an alarm
+and a restore that first arrive after a retest can pass the device. Let the panel send all that it's
+holding before you retest. A repeat is still a repeat.
+
+After a restart, with or without the option, every attempt is judged by the codes given then. A device
+that's dropped from the list is unlisted, with all its reports as attempt 1, until you list it again.
 
 ## What it assumes of the protocol
 
@@ -100,17 +147,27 @@ Proved, taking the store's word for what its tables do:
 - **New reports.** One is never taken for a repeat, or marked, unless one with the same account,
   number and event came before. What happens when a panel uses a number again is only tested, and
   NOTES.md has the cases that it gets wrong.
-- **Verdicts.** A device is judged passed exactly when it has activated and each activation has a later
-  restore of its own: by arrival, by timestamp and in the panel's own order, and both with and without
-  the possible resends. So a marked restore never clears an unmarked alarm. A device is judged silent
-  exactly when it has sent none of the codes. Working out the panel's order from its sequence numbers
-  is only tested.
+- **Verdicts.** An attempt is judged passed exactly when it has an unmarked activation and each
+  activation has a later restore of its own: by arrival, by timestamp and in the panel's own order, and
+  both with and without the possible resends. So a marked restore never clears an unmarked alarm. An
+  attempt is judged silent exactly when it has none of the codes. Working out the panel's order from
+  its sequence numbers is only tested.
+- **Commands.** A retest or skip loses no report, changes nothing that tells a repeat, and alters no
+  earlier attempt or other device. It gets the first refusal that applies, from `not listed` to
+  `too many attempts`, and then changes nothing. Otherwise it's carried out, and leaves its device
+  silent or skipped. It's answered `ok` only once the store has saved it. Reading the line, the
+  answers' words and `not saved` are only tested.
+- **Retests.** A counted report goes last in its device's current attempt, and changes no other. After a
+  retest, a device passes only if it sends an activation and its restore. Resends of counted reports,
+  however many or late, never pass it by themselves. That holds only while the panel hasn't given
+  their numbers to different events, after which they can count as new.
 - **Results.** Every listed device has a row, and so does every other that has activated or restored.
-  A listed device's row has its account, its zone and the verdict on its own history, and any other
-  row says "unlisted". The proof stops where the cells are laid out as text. That no device has two
-  rows, the other columns and the summary line are only tested.
+  A listed device's row has its account, its zone and the verdict on its current attempt, which is
+  "skipped" exactly when that's silent and has a skip. Any other row says "unlisted". The proof stops
+  where the cells are laid out as text. That no device has two rows, the other columns, the summary
+  line and the CSV record are only tested.
 
 The rest is only tested. That includes reading the list and the options, passing those and the clock
 to the code above, splitting the stream into frames, simultaneous connections, and that acknowledged
-reports survive crashes and power failures. test/walk.py fills the built program to its limit of
-250,000 reports. It hasn't been tried against a real panel.
+reports and commands survive crashes and power failures. test/walk.py fills the built program to its
+limit of 250,000 reports. It hasn't been tried against a real panel.
