@@ -342,6 +342,7 @@ test "a command that may or may not have been saved gets no answer" {
 
 // This runs many times, with a crash, a power loss or a bad disk at each write and sync in turn.
 test "whatever fails, a command that got ok is kept, and one that got an error isn't" {
+  set_time_limit(120s)
   with_control(() => {
     (line, ok, note) = each(
       ("retest 1234 1 Mended", "ok: attempt 2\n", "attempt 2"),
