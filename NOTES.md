@@ -3,12 +3,9 @@
 ## Open questions
 The standard wasn't at hand, so the framing is written from memory and hasn't met a real panel.
 
-- **Can a skipped device be retested?** We take it to be a silent device with a mark on it, so it gets
-  `error: nothing to retest`. It needs no retest, since tripping it ends the skip. But there's no way
-  to take back a skip that was a mistake.
-- **What should a command get if the disk fails and it may or may not have been saved,** as when a sync
-  fails? `error: not saved` promises that nothing changed, so we log the failure and close the
-  connection with no answer. A full disk does get `error: not saved`.
+- **Does a wrong code still need its own restore?** Having sent one "doesn't in itself hold a device
+  back", but rule 1 covers every activation, so we take it that it does. If the panel is reprogrammed
+  before it sends that restore, the device needs a retest.
 
 ## Rules that must always hold
 1. A device never passes unless it has activated in its current attempt, and each activation in that
@@ -23,6 +20,7 @@ The standard wasn't at hand, so the framing is written from memory and hasn't me
    a repeat or marked resend of one, can earn that pass.
 8. No command loses a report, alters an earlier attempt, affects another device or makes a device pass.
 9. A command that was answered `ok` survives a crash, and one that was refused changes nothing.
+10. A device with a code never passes on other codes alone. One with no code can pass on any given code.
 
 ## Other rules
 - An activation's own restore is a later report from the same account and zone, with the restore code
@@ -51,11 +49,17 @@ The standard wasn't at hand, so the framing is written from memory and hasn't me
 - With `--allow-untimed`, a report with no timestamp is given the time that it arrived.
 - A restore with nothing to restore is ignored. It isn't kept for a later activation.
 - A device that has passed goes back to unfinished if it activates again.
+- A device with a code needs an activation with that code that isn't marked as a possible resend. If all
+  that have its code are marked, it `needs a new activation`, whatever other codes it has sent.
+- A wrong code that has been restored doesn't hold a device back, or take away its pass.
+- `expected 1110, sent 1115` takes in marked activations too. It names the last to arrive, and goes as
+  soon as the attempt has one with the device's code.
 - The partition plays no part in identifying a device.
 - An account's case doesn't matter, but its leading zeros do.
 - A report with a code that the inspector didn't give is acknowledged and saved, and affects no status.
 - It won't start if the list is empty or has a device twice, a code is used twice, or the tolerance
-  is under a second.
+  is under a second. Nor will it if a device's code is neither blank nor a given activation code,
+  written as four digits. Spaces around the cell don't matter.
 - A data folder holds 250,000 reports. After that, new ones get no reply and the results say FULL.
 - A bad frame leaves the connection open. It's closed after 8,208 bytes with no CR, 30 s spent on one
   frame, or an hour of silence.
@@ -64,4 +68,7 @@ The standard wasn't at hand, so the framing is written from memory and hasn't me
 - A command's name is in lower case. Any number of spaces can come before, between and after its words.
 - A reason is UTF-8. It's trimmed of any Unicode white space, and its characters are code points.
 - A line that has no line ending, or is over 1 MiB, is a bad command. Any line after the first is ignored.
+- A skipped device is a silent one with a mark on it, so it can't be retested. Tripping it ends the
+  skip, and no command takes one back.
+- A command that may or may not have been saved, as when a sync fails, is logged and gets no answer.
 - Commands use none of a data folder's room for reports.
