@@ -43,7 +43,7 @@ test "an account and a zone are read as in the list" {
   zone = each("0", "999", "1000", "0001", "+1", "-1", "1.0", "1.5", "x", "1,2")
   listed: DeviceId? = plan.parse("account,zone\n{account},{zone}\n", [
     CodePair { activation: 1, restore: 2 },
-  ]).labels
+  ]).listed
       .keys()
       .first() catch _ {
     none

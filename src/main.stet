@@ -20,7 +20,7 @@ data Options is cli.Cli {
   listen: net.Address,  // where panels connect
   results_port: net.Port,  // where to read the results so far, from this machine only
   control_port: net.Port?,  // where to send retest, skip and record, from this machine only
-  devices: cli.File,  // the list of devices, as CSV with the columns account, zone and label
+  devices: cli.File,  // the list of devices, as CSV with account, zone, label and code columns
   codes: Codes,  // an activation code and its restore code, such as 1110:3110
   data: cli.File,  // the folder for this test's evidence (use a new one for each test)
   tolerance: Tolerance = 40s,  // how far a timestamp may be from this machine's clock, either way
@@ -79,7 +79,7 @@ fn main() {
   with saved_state.Store = database.open_in(options.data.path()) {
     // A folder left over from another test would bring its passes with it.
     earlier = database.state().report_count()
-    Console.line("testing {walk.labels.size} devices, with {earlier} reports already saved")
+    Console.line("testing {walk.listed.size} devices, with {earlier} reports already saved")
 
     database.upkeep().run(() => {
       _ = tasks.all(

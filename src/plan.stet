@@ -1,40 +1,48 @@
 // What the inspector is testing: the list of devices, and the codes to expect from them.
 import csv
 import ./codes { Codes }
-import ./ids { DeviceId, Zone }
+import ./ids { Code, DeviceId, Zone }
 
 pub data Plan {
-  labels: Map<DeviceId, Text>,  // Every listed device, in the list's order.
+  listed: Map<DeviceId, Listing>,  // In the list's order.
   codes: Codes,
+}
+
+// What the list says about a device.
+pub data Listing {
+  label: Text = "",
+  code: Code? = none,  // The activation that it should send. With none, any given one will do.
 }
 
 type AccountCell = Text where ids.is_hex(it, 3, 16), "must be 3 to 16 hexadecimal digits"
 
-data ListRow { account: AccountCell, zone: Zone, label: Text = "" }
+data ListRow { account: AccountCell, zone: Zone, label: Text = "", code: Text = "" }
 ListRow is csv.Csv
 
-pub type BadList = empty | listed_twice(DeviceId)
+pub type BadList = empty | listed_twice(DeviceId) | bad_code(DeviceId)
 
 pub BadList is Shown {
   fn text(self) -> LogLine {
     match self {
       :empty => "it has no devices"
       :listed_twice(device) => "account {device.account} zone {device.zone} is listed twice"
+      :bad_code(device) =>
+        "account {device.account} zone {device.zone} has a code that isn't an activation in --codes"
     }
   }
 }
 
-// `list` is CSV with the columns account and zone, and perhaps label.
+// `list` is CSV with the columns account and zone, and perhaps label and code.
 pub fn parse(list: Str, pairs: Codes) -> Plan {
-  var labels = Map<DeviceId, Text>()
+  var listed = Map<DeviceId, Listing>()
   for row in parse_rows(list) {
     device = row.device()
-    if labels.has(device) { fail BadList.listed_twice(device) }
-    labels[device] = row.label
+    if listed.has(device) { fail BadList.listed_twice(device) }
+    listed[device] = Listing { label: row.label, code: row.expected_code(pairs) }
   }
 
-  if labels.is_empty() { fail BadList.empty }
-  Plan { labels, codes: pairs }
+  if listed.is_empty() { fail BadList.empty }
+  Plan { listed, codes: pairs }
 }
 
 // Reads these as two cells of a list, so that a command can name a device however the list does.
@@ -46,11 +54,17 @@ pub fn parse_device(account: Str, zone: Str) -> DeviceId? {
 }
 
 fn parse_rows(list: Str) -> List<ListRow> {
-  options = csv.RecordOptions { allow_missing: ["label"], trim_cells: true }
+  options = csv.RecordOptions { allow_missing: ["label", "code"], trim_cells: true }
   csv.decode<ListRow>(list, ',', options)
 }
 
 fn ListRow.device(self) -> DeviceId {
   account = ids.parse_account(@account) else panic("an AccountCell is an account")
   DeviceId { account, zone: @zone }
+}
+
+fn ListRow.expected_code(self, pairs: Codes) -> Code? {
+  if @code == "" { return none }
+  if ids.parse_code(@code) is some(code) and codes.is_activation(code, pairs) { return code }
+  fail BadList.bad_code(@device())
 }

@@ -25,19 +25,19 @@ data Row {
 pub fn format(evidence: State, walk: Plan) -> Text {
   var out = csv.Writer.for_programs(',', line_ending: :lf)
   out.write_row(headings)
-  for device, label in walk.labels {
+  for device, listing in walk.listed {
     made = evidence.attempts_of(device)
     history = evidence.history(device)
     for at, attempt in made {
       reports = attempts.reports_in(made, at, history)
       standing = results.standing_of(attempt, reports, walk.codes)
-      row = Row { device, label, number: at + 1, attempt, standing, reports }
+      row = Row { device, label: listing.label, number: at + 1, attempt, standing, reports }
       out.write_row(row.cells(walk.codes))
     }
   }
 
   for device in evidence.devices() {
-    if walk.labels.has(device) { continue }
+    if walk.listed.has(device) { continue }
     reports = evidence.history(device)
     if verdict.status(reports, walk.codes) is :silent { continue }
     out.write_row(Row { device, standing: :unlisted, reports }.cells(walk.codes))

@@ -32,7 +32,7 @@ pub fn format(evidence: State, walk: Plan) -> Text {
 
   rows = make_rows(evidence, walk)
   skipped = count(rows, :skipped)
-  summary = "{count(rows, :passed)} of {walk.labels.size} passed, "
+  summary = "{count(rows, :passed)} of {walk.listed.size} passed, "
     + "{count(rows, :unfinished)} unfinished, {count(rows, :silent)} silent, "
     + "{count(rows, :unlisted)} unlisted"
     + if skipped > 0 { ", {skipped} skipped" } else { "" }
@@ -46,7 +46,7 @@ fn count(rows: [Row], standing: Standing) -> Size { rows.count(row => row.standi
 
 fn make_rows(evidence: State, walk: Plan) -> List<Row> {
   // Every listed device has a row, and so does any other that has activated or restored.
-  claim every device, _ in walk.labels { has_row(result, device) }
+  claim every device, _ in walk.listed { has_row(result, device) }
   claim every device: DeviceId {
     verdict.status(evidence.history(device), walk.codes) is :silent or has_row(result, device)
   }
@@ -55,27 +55,27 @@ fn make_rows(evidence: State, walk: Plan) -> List<Row> {
   claim every row in result { is_right(row, evidence, walk) }
 
   var rows = List<Row>()
-  for device, label in walk.labels {
+  for device, listing in walk.listed {
     invariant every row in rows { is_right(row, evidence, walk) }
 
-    invariant every listed, _ in walk.labels { _rest.has(listed) or has_row(rows, listed) }
+    invariant every listed, _ in walk.listed { _rest.has(listed) or has_row(rows, listed) }
 
     made = evidence.attempts_of(device)
     reports = evidence.current_reports(device)
     standing = standing_of(made[made.size - 1], reports, walk.codes)
-    rows.push(make_row(standing, device, label, made, reports, walk.codes))
+    rows.push(make_row(standing, device, listing.label, made, reports, walk.codes))
   }
 
   heard = evidence.devices()
   for at, device in heard {
     invariant every row in rows { is_right(row, evidence, walk) }
 
-    invariant every listed, _ in walk.labels { has_row(rows, listed) }
+    invariant every listed, _ in walk.listed { has_row(rows, listed) }
     invariant every done in heard[..at] {
       verdict.status(evidence.history(done), walk.codes) is :silent or has_row(rows, done)
     }
 
-    if walk.labels.has(device) { continue }
+    if walk.listed.has(device) { continue }
     history = evidence.history(device)
 
     // With other codes, such as for a low battery or an opening, the number needn't be a zone.
@@ -100,7 +100,7 @@ spec fn has_row(rows: [Row], device: DeviceId) -> Bool {
 }
 
 spec fn is_right(row: Row, evidence: State, walk: Plan) -> Bool {
-  is_listed = walk.labels.has(row.device)
+  is_listed = walk.listed.has(row.device)
   reports = if is_listed {
     evidence.current_reports(row.device)
   } else {

@@ -254,7 +254,7 @@ pub fn State.carry_out(edit self, order: Order, walk: Plan, limit: Size = max_re
   }
 
   // It gets the first refusal that applies, and is carried out if none does.
-  claim if not walk.labels.has(order.device) {
+  claim if not walk.listed.has(order.device) {
     result is :refused(:not_listed)
   } else if old @entries.size() >= limit {
     result is :refused(:full)
@@ -272,7 +272,7 @@ pub fn State.carry_out(edit self, order: Order, walk: Plan, limit: Size = max_re
   }
 
   Order { action, device, reason } = order
-  if not walk.labels.has(device) { return :refused(:not_listed) }
+  if not walk.listed.has(device) { return :refused(:not_listed) }
   if @entries.size() >= limit { return :refused(:full) }
 
   key = (device.account, device.zone)
