@@ -30,7 +30,7 @@ pub fn format(evidence: State, walk: Plan) -> Text {
     history = evidence.history(device)
     for at, attempt in made {
       reports = attempts.reports_in(made, at, history)
-      standing = results.standing_of(attempt, reports, walk.codes)
+      standing = results.standing_of(attempt, reports, walk.codes, listing.code)
       row = Row { device, label: listing.label, number: at + 1, attempt, standing, reports }
       out.write_row(row.cells(walk.codes))
     }

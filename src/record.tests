@@ -57,6 +57,32 @@ test "every attempt is judged by the list and the codes that are given now" {
     """
 }
 
+test "every attempt is judged by the device's code in the list that's given now" {
+  list = "account,zone,code\n1234,1,1110\n"
+  walk = plan.parse(list, fire + tamper)
+  device = DeviceId { account: "1234", zone: 1 }
+  var evidence = State.new()
+  _ = evidence.record(report("1234", 1, "1137 01 001", 1s))
+  _ = evidence.record(report("1234", 2, "3137 01 001", 2s))
+  expect evidence.carry_out(Order { action: :skip, device, reason: "Wrong" }, walk)
+    == :refused(:not_silent)
+  expect evidence.carry_out(Order { action: :retest, device, reason: "Mended" }, walk) == :began(2)
+  _ = evidence.record(report("1234", 3, "1110 01 001", 3s))
+  _ = evidence.record(report("1234", 4, "3110 01 001", 4s))
+
+  (code, first, second) = each(
+    ("1110", "unfinished", "passed"),
+    ("1137", "passed", "unfinished"),
+    ("", "passed", "passed"),
+  )
+  now = plan.parse(list.replace("1110", code), fire + tamper)
+  expect rows(evidence, now) == """
+    1234,001,,1,{first},1,1,1970-01-01T00:00:01Z,1970-01-01T00:00:02Z,,
+    1234,001,,2,{second},1,1,1970-01-01T00:00:03Z,1970-01-01T00:00:04Z,Mended,
+    """
+  expect results.format(evidence, now).lines()[3].starts_with(second)
+}
+
 type Bit = Int where 0 <= it <= 1
 type Step = send(zone: Bit, is_trip: Bool) | resend(which: u8) | retest(zone: Bit) | skip(zone: Bit)
 

@@ -3,7 +3,7 @@ import time
 import unicode
 import ./attempts { Attempt, Attempts }
 import ./codes { Codes }
-import ./ids { DeviceId }
+import ./ids { Code, DeviceId }
 import ./plan { Plan }
 import ./state { State }
 import ./verdict { Entry }
@@ -62,7 +62,7 @@ fn make_rows(evidence: State, walk: Plan) -> List<Row> {
 
     made = evidence.attempts_of(device)
     reports = evidence.current_reports(device)
-    standing = standing_of(made[made.size - 1], reports, walk.codes)
+    standing = standing_of(made[made.size - 1], reports, walk.codes, listing.code)
     rows.push(make_row(standing, device, listing.label, made, reports, walk.codes))
   }
 
@@ -87,8 +87,8 @@ fn make_rows(evidence: State, walk: Plan) -> List<Row> {
 }
 
 // How one of a listed device's attempts stands, given the reports in it.
-pub fn standing_of(attempt: Attempt, reports: [Entry], pairs: Codes) -> Standing {
-  match verdict.status(reports, pairs) {
+pub fn standing_of(attempt: Attempt, reports: [Entry], pairs: Codes, expected: Code?) -> Standing {
+  match verdict.status(reports, pairs, expected) {
     :passed => :passed
     :unfinished => :unfinished
     :silent => if attempt.skip_reason is none { :silent } else { :skipped }
@@ -107,7 +107,7 @@ spec fn is_right(row: Row, evidence: State, walk: Plan) -> Bool {
     evidence.history(row.device)
   }
 
-  status = verdict.status(reports, walk.codes)
+  status = verdict.status(reports, walk.codes, walk.listed.get(row.device)?.code)
   is_marked = evidence.attempts_of(row.device).last()?.skip_reason is not none
   match row.standing {
     :passed => is_listed and status is :passed
@@ -177,7 +177,7 @@ fn note(history: [Entry], pairs: Codes) -> Text {
     return "needs restore {owed.join(", ")}{doubt}"
   }
 
-  if verdict.has_new_activation(history, pairs) { return "" }
+  if verdict.has_new_activation(history, pairs, none) { return "" }
   if history.any(entry => codes.is_activation(entry.code, pairs)) {
     return "needs a new activation"
   }

@@ -13,13 +13,16 @@ pub data Entry {
 
 pub type Status = passed | unfinished | silent
 
-// `history` is in the order that the reports arrived.
-pub fn status(history: [Entry], pairs: Codes) -> Status {
-  // A device passes exactly when it has an activation that's surely new, and each activation has
-  // its own later restore.
+// `history` is in the order that the reports arrived. `expected` is the device's code, if the list
+// gives it one.
+pub fn status(history: [Entry], pairs: Codes, expected: Code? = none) -> Status {
+  // A device passes exactly when it has an activation that's surely new, with its code if it has
+  // one, and each activation with any given code has its own later restore.
   claim (result is :passed)
     == ((any entry in history {
-      not entry.may_be_resend and any pair in pairs { entry.code == pair.activation }
+      not entry.may_be_resend
+        and (expected is none or expected == entry.code)
+        and any pair in pairs { entry.code == pair.activation }
     }) and every pair in pairs { is_restored_either_way(history, pair) })
 
   // It's silent exactly when it has sent none of the inspector's codes.
@@ -59,7 +62,7 @@ pub fn status(history: [Entry], pairs: Codes) -> Status {
     }
   }
 
-  if has_new_activation(history, pairs) {
+  if has_new_activation(history, pairs, expected) {
     if pairs.all(pair => restores_owed(history, pair) == 0) { :passed } else { :unfinished }
   } else if history.any(entry => codes.is_given(entry.code, pairs)) {
     :unfinished
@@ -69,8 +72,12 @@ pub fn status(history: [Entry], pairs: Codes) -> Status {
 }
 
 // After a retest, every activation may be a resend of one from an earlier attempt.
-pub fn has_new_activation(history: [Entry], pairs: Codes) -> Bool {
-  history.any(entry => not entry.may_be_resend and codes.is_activation(entry.code, pairs))
+pub fn has_new_activation(history: [Entry], pairs: Codes, expected: Code?) -> Bool {
+  history.any(
+    entry => not entry.may_be_resend
+      and codes.is_activation(entry.code, pairs)
+      and (expected is none or expected == entry.code)
+  )
 }
 
 // There's no telling whether a possible resend is a new event, so a device has to pass either way.

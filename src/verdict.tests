@@ -5,7 +5,9 @@ const pairs: Codes = [fire, tamper]
 fn entry(code: Code, second: Int) -> Entry { Entry { code, sent_at: Moment.from_seconds(second) } }
 
 // The status after these codes arrive, all in the same second.
-fn status_after(sent: [Code]) -> Status { status(sent.map(code => entry(code, 0)), pairs) }
+fn status_after(sent: [Code], expected: Code? = none) -> Status {
+  status(sent.map(code => entry(code, 0)), pairs, expected)
+}
 
 expect status_after([]) == :silent
 expect status_after([1602]) == :silent
@@ -54,6 +56,27 @@ test "activations that may all be resends don't pass a device" {
   expect status([maybe_alarm, restore, entry(1137, 0), entry(3137, 0)], pairs) == :passed
 }
 
+test "a device with a code passes only on that code, and isn't silent once it has sent another" {
+  expect status_after([1110, 3110], expected: 1110) == :passed
+  expect status_after([1137, 3137], expected: 1110) == :unfinished
+  expect status_after([1137, 3137, 3110], expected: 1110) == :unfinished
+  expect status_after([3137], expected: 1110) == :unfinished
+  expect status_after([1602], expected: 1110) == :silent
+}
+
+test "a wrong code holds a device back only until it's restored" {
+  expect status_after([1137, 3137, 1110, 3110], expected: 1110) == :passed
+  expect status_after([1110, 3110, 1137, 3137], expected: 1110) == :passed
+  expect status_after([1137, 1110, 3110], expected: 1110) == :unfinished
+  expect status_after([1137, 1110, 3110, 3137], expected: 1110) == :passed
+}
+
+test "a possible resend of a device's code doesn't pass it, even beside a new wrong one" {
+  maybe_alarm = Entry { ..entry(1110, 0), may_be_resend: true }
+  history = [maybe_alarm, entry(3110, 0), entry(1137, 0), entry(3137, 0)]
+  expect status(history, pairs, expected: 1110) == :unfinished
+}
+
 // The spec's words, done by hand: each activation crosses off the first free restore after it.
 fn unrestored_by_hand(sent: [Code], pair: CodePair) -> Int {
   var used = Set<Int>(), unrestored = 0
@@ -80,6 +103,10 @@ test "every history of up to seven reports agrees with matching them by hand" {
       has_passed = (sent.has(1110) or sent.has(1137))
         and pairs.all(pair => unrestored_by_hand(sent, pair) == 0)
       expect (status(history, pairs) is :passed) == has_passed
+      for pair in pairs {
+        expect (status(history, pairs, expected: pair.activation) is :passed)
+          == (has_passed and sent.has(pair.activation))
+      }
     }
   }
 }

@@ -58,7 +58,8 @@ pub fn status_after_retest(
     _ = state.record(report)
   }
 
-  verdict.status(state.current_reports(order.device), walk.codes)
+  expected = walk.listed.get(order.device)?.code
+  verdict.status(state.current_reports(order.device), walk.codes, expected)
 }
 
 // Whether a device's current attempt has none of the given codes.
