@@ -53,6 +53,36 @@ test "resends from before a retest don't pass the device" {
   expect row(evidence, walk()) == "unfinished 1 1 attempt 2; needs a new activation"
 }
 
+// Zone 1 should send 1110, and 1115 is given too.
+fn walk_with_code() -> Plan {
+  plan.parse(
+    "account,zone,code\n1234,1,1110\n",
+    walk().codes + [CodePair { activation: 1115, restore: 3115 }],
+  )
+}
+
+test "after a retest, a new wrong code and a resend of the right one don't add up to a pass" {
+  var evidence = State.new()
+  hear(edit evidence, [(1, 1110), (2, 3110)])
+  expect evidence.carry_out(order(:retest), walk_with_code()) == :began(2)
+  hear(edit evidence, [(3, 1115), (4, 3115)])
+  expect row(evidence, walk_with_code()) == "unfinished 1 1 attempt 2; expected 1110, sent 1115"
+
+  hear(edit evidence, [(1, 1110), (2, 3110)], 1h)
+  expect row(evidence, walk_with_code()) == "unfinished 2 2 attempt 2; needs a new activation"
+  hear(edit evidence, [(5, 1110), (6, 3110)], 1h)
+  expect row(evidence, walk_with_code()) == "passed 3 3 attempt 2"
+}
+
+test "a wrong code that may be a resend is named, before the rest of the note" {
+  var evidence = State.new()
+  hear(edit evidence, [(1, 1115), (2, 3115)])
+  expect evidence.carry_out(order(:retest), walk_with_code()) == :began(2)
+  hear(edit evidence, [(1, 1115), (2, 3115)], 1h)
+  expect row(evidence, walk_with_code())
+    == "unfinished 1 1 attempt 2; expected 1110, sent 1115; needs a new activation"
+}
+
 test "a retest gets the first refusal that applies, up to attempt 99" {
   var evidence = State.new()
   for attempt in 1..99 {

@@ -4,7 +4,7 @@ import unicode
 import ./attempts { Attempt, Attempts }
 import ./codes { Codes }
 import ./ids { Code, DeviceId }
-import ./plan { Plan }
+import ./plan { Listing, Plan }
 import ./state { State }
 import ./verdict { Entry }
 
@@ -63,7 +63,7 @@ fn make_rows(evidence: State, walk: Plan) -> List<Row> {
     made = evidence.attempts_of(device)
     reports = evidence.current_reports(device)
     standing = standing_of(made[made.size - 1], reports, walk.codes, listing.code)
-    rows.push(make_row(standing, device, listing.label, made, reports, walk.codes))
+    rows.push(make_row(standing, device, listing, made, reports, walk.codes))
   }
 
   heard = evidence.devices()
@@ -80,7 +80,7 @@ fn make_rows(evidence: State, walk: Plan) -> List<Row> {
 
     // With other codes, such as for a low battery or an opening, the number needn't be a zone.
     if verdict.status(history, walk.codes) is :silent { continue }
-    rows.push(make_row(:unlisted, device, "", [Attempt {}], history, walk.codes))
+    rows.push(make_row(:unlisted, device, Listing {}, [Attempt {}], history, walk.codes))
   }
 
   rows.sorted_by(row => Int(row.standing))
@@ -122,7 +122,7 @@ spec fn is_right(row: Row, evidence: State, walk: Plan) -> Bool {
 fn make_row(
   standing: Standing,
   device: DeviceId,
-  label: Str,
+  listing: Listing,
   made: Attempts,
   history: [Entry],
   pairs: Codes,
@@ -134,14 +134,14 @@ fn make_row(
   last_heard = if history.last() is some(entry) { to_the_second(entry.sent_at) } else { "-" }
   remark = match made[made.size - 1].skip_reason {
     some(reason) if standing is :skipped => reason
-    else => note(history, pairs)
+    else => note(history, pairs, listing.code)
   }
 
   cells: List<Text> = [
     standing.name,
     device.account,
     device.zone.zero_pad(3),
-    label,
+    listing.label,
     "{activations}",
     "{restores}",
     last_heard,
@@ -153,12 +153,27 @@ fn make_row(
 pub fn to_the_second(moment: Moment) -> Text { time.Timestamp.of(moment).format_fixed(0) }
 
 fn with_attempt(number: Size, remark: Str) -> Text {
-  if number == 1 { return remark }
-  if remark == "" { "attempt {number}" } else { "attempt {number}; {remark}" }
+  if number == 1 { remark } else { join_remarks("attempt {number}", remark) }
+}
+
+fn join_remarks(first: Str, rest: Str) -> Text {
+  if rest == "" { first } else { "{first}; {rest}" }
 }
 
 // Says what stands between a device and a pass.
-fn note(history: [Entry], pairs: Codes) -> Text {
+fn note(history: [Entry], pairs: Codes, expected: Code?) -> Text {
+  if expected is some(code)
+      and history.all(entry => entry.code != code)
+      and history.last_where(entry => codes.is_activation(entry.code, pairs)) is some(sent) {
+    // The rest is what it would lack if any code would do.
+    mismatch = "expected {code.zero_pad(4)}, sent {sent.code.zero_pad(4)}"
+    return join_remarks(mismatch, what_is_missing(history, pairs, none))
+  }
+
+  what_is_missing(history, pairs, expected)
+}
+
+fn what_is_missing(history: [Entry], pairs: Codes, expected: Code?) -> Text {
   var owed = List<Text>()
   for pair in pairs {
     missing = verdict.restores_owed(history, pair)
@@ -177,7 +192,7 @@ fn note(history: [Entry], pairs: Codes) -> Text {
     return "needs restore {owed.join(", ")}{doubt}"
   }
 
-  if verdict.has_new_activation(history, pairs, none) { return "" }
+  if verdict.has_new_activation(history, pairs, expected) { return "" }
   if history.any(entry => codes.is_activation(entry.code, pairs)) {
     return "needs a new activation"
   }

@@ -84,6 +84,38 @@ test "a late resend doesn't clear an alarm from a panel that has repeated its wh
   expect row_after(walk + [(1, 1110), (2, 3110), (3, 1110), (2, 3110)]).starts_with("unfinished")
 }
 
+// The status and note of a device whose code is 1110, after these codes. They arrive in the panel's
+// order, unless `step` makes its clock run backward.
+fn standing_after(sent: [Int], step: Duration = 1s) -> Text {
+  var evidence = State.new()
+  for at, code in sent {
+    _ = evidence.record(report("1234", at, "{code.zero_pad(4)} 01 001", 1h + step * at))
+  }
+
+  walk = plan.parse(
+    "account,zone,code\n1234,1,1110\n",
+    pairs + [CodePair { activation: 115, restore: 3115 }],
+  )
+  words = format(evidence, walk).lines()[3].words().map(word => copy word)
+  (words[..1] + words[6..]).join(" ")
+}
+
+test "a device that has activated only with wrong codes is told which it sent last" {
+  expect standing_after([1137, 3137, 1602]) == "unfinished expected 1110, sent 1137"
+  expect standing_after([1137, 3137, 115, 3115, 3110]) == "unfinished expected 1110, sent 0115"
+  expect standing_after([115, 1137], step: -1s)
+    == "unfinished expected 1110, sent 1137; needs restore 1 x 3137, 1 x 3115"
+}
+
+test "a device isn't told of a wrong code if it hasn't activated, or has sent its own" {
+  expect standing_after([]) == "silent"
+  expect standing_after([1602]) == "silent sent only other codes, last 1602"
+  expect standing_after([3137]) == "unfinished restored, but never activated"
+  expect standing_after([1137, 3137, 1110]) == "unfinished needs restore 1 x 3110"
+  expect standing_after([1137, 1110, 3110]) == "unfinished needs restore 1 x 3137"
+  expect standing_after([1110, 3110, 1137, 3137]) == "passed"
+}
+
 type Bit = Int where 0 <= it <= 1
 type Step = trip(panel: Bit, zone: Bit) | restore(panel: Bit, zone: Bit) | resend(which: u8)
 data Tally { trips: Int = 0, open: Int = 0 }
