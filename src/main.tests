@@ -484,3 +484,92 @@ test "a walk with retests and a skip gives its record, and outlasts a crash and 
     expect table_rows()[3] == pull_station
   })
 }
+
+// This leaves the data folder as the test above does.
+fn repeat_walk_with_retests() {
+  hear(2, 1110, 1, "12:00:00")
+  hear(2, 1110, 2, "12:00:05")
+  hear(2, 3110, 3, "12:00:10")
+  expect ask("retest 1234 2 Pulled twice") == "ok: attempt 2\n"
+  hear(2, 1110, 4, "12:01:00")
+  hear(2, 3110, 5, "12:01:05")
+  hear(1, 1110, 6, "12:02:00")
+  hear(1, 3110, 7, "12:02:05")
+  hear(44, 1110, 8, "12:02:10")
+  expect ask(`retest 1234 001 New head, type "B"`) == "ok: attempt 2\n"
+  hear(1, 1110, 6, "12:08:00")
+  hear(1, 3110, 7, "12:08:05")
+  hear(1, 1110, 9, "12:09:00")
+  hear(1, 3110, 10, "12:09:05")
+  expect ask("skip 1234 3 Room locked") == "ok: skipped\n"
+  hear(3, 1110, 11, "12:10:00")
+}
+
+fn row_of(zone: Int) -> Text {
+  table_rows().first_where(row => row.contains("|1234|{zone.zero_pad(3)}|")) else "no row"
+}
+
+test "a walk goes on with a code for each device, and is judged by the list at each start" {
+  coded = """
+    account,zone,label,code
+    1234,1,"Lobby smoke, east",1110
+    1234,2,Pull station,1115
+    1234,3,Attic heat,
+    1234,4,Kitchen heat,1110
+
+    """
+  uncoded = coded.lines().map(line => line.cut_last(',').0).join("\n")
+  mistaken = coded.replace("heat,1110", "heat,{each("3110", "1120", "110", "smoke")}")
+  files = [("list.csv", uncoded.bytes), ("coded.csv", coded.bytes), ("bad.csv", mistaken.bytes)]
+  earlier = "{arguments} --control-port 9002 --tolerance 1h"
+  settings = "{earlier} --codes 1115:3115"
+  scenarios.run(main, settings: earlier.words().list(), files: files, () => {
+    move_clock(Moment.from_seconds(1_799_237_400) - Clock.now())  // 12:10:00 on that day
+    repeat_walk_with_retests()
+
+    start(settings.replace("list.csv", "coded.csv").words().map(word => copy word))
+    expect summary() == "1 of 4 passed, 2 unfinished, 1 silent, 1 unlisted"
+    expect table_rows() == [
+      "unfinished|1234|002|Pull station|1|1|2027-01-06T12:01:05Z|attempt 2; expected 1115, sent 1110",
+      "unfinished|1234|003|Attic heat|1|0|2027-01-06T12:10:00Z|needs restore 1 x 3110",
+      "silent|1234|004|Kitchen heat|0|0|-",
+      "unlisted|1234|044|1|0|2027-01-06T12:02:10Z|needs restore 1 x 3110",
+      "passed|1234|001|Lobby smoke, east|2|2|2027-01-06T12:09:05Z|attempt 2",
+    ]
+
+    hear(2, 1115, 12, "12:11:00")
+    expect row_of(2).ends_with("|attempt 2; needs restore 1 x 3115")
+    hear(2, 3115, 13, "12:11:05")
+    expect row_of(2) == "passed|1234|002|Pull station|2|2|2027-01-06T12:11:05Z|attempt 2"
+
+    hear(3, 3110, 14, "12:12:00")
+    expect row_of(3).starts_with("passed")
+    expect ask("retest 1234 3 Moved") == "ok: attempt 2\n"
+    hear(3, 1115, 15, "12:13:00")
+    hear(3, 3115, 16, "12:13:05")
+    expect row_of(3).starts_with("passed")
+
+    hear(4, 1115, 17, "12:14:00")
+    hear(4, 3115, 18, "12:14:05")
+    expect row_of(4)
+      == "unfinished|1234|004|Kitchen heat|1|1|2027-01-06T12:14:05Z|expected 1110, sent 1115"
+    expect ask("skip 1234 4 Wrong type") == "error: not silent\n"
+
+    expect ask("retest 1234 4 Reprogrammed") == "ok: attempt 2\n"
+    hear(4, 1110, 19, "12:15:00")
+    hear(4, 3110, 20, "12:15:05")
+    expect row_of(4).starts_with("passed")
+    expect ask("record").lines().filter(line => line.starts_with("1234,004,")).join("\n") == """
+      1234,004,Kitchen heat,1,unfinished,1,1,2027-01-06T12:14:00Z,2027-01-06T12:14:05Z,,
+      1234,004,Kitchen heat,2,passed,1,1,2027-01-06T12:15:00Z,2027-01-06T12:15:05Z,Reprogrammed,
+      """
+
+    send_sigterm()
+    refused = run_command(settings.replace("list.csv", "bad.csv"))
+    expect refused.exit_code == 2 and refused.stderr.contains("account 1234 zone 4 has a code")
+
+    start(settings.words().map(word => copy word))
+    expect summary() == "4 of 4 passed, 0 unfinished, 0 silent, 1 unlisted"
+    expect ask("record").contains("\n1234,004,Kitchen heat,1,passed,")
+  })
+}
