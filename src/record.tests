@@ -151,3 +151,58 @@ test "any walk, with commands and resends, agrees with a tally of each attempt" 
   filed = csv.rows(format(evidence, walk), ',')
   expect filed[1..].map(cells => (cells[1..2] + cells[3..7] + cells[9..]).join(" ")) == expected
 }
+
+type CodedStep = trip(kind: Bit) | restore(kind: Bit) | retest
+
+// What the inspector would write down about one attempt, with two kinds of alarm.
+data CodedTally { trips: List<Int> = [], restores: Int = 0, open: [Int; 2] = [0, 0] }
+
+fn CodedTally.status(self, code: Str) -> Str {
+  if @trips.is_empty() and @restores == 0 { return "silent" }
+  has_tripped = @trips.any(sent => code == "" or code == "{sent}")
+  if has_tripped and @open == [0, 0] { "passed" } else { "unfinished" }
+}
+
+test "any walk with right and wrong codes agrees with a tally of each attempt" (
+  steps: List<CodedStep>,
+) {
+  pairs: Codes = fire + tamper
+  code = each("1110", "1137", "")
+  walk = plan.parse("account,zone,code\n1234,1,{code}\n", pairs)
+  retest = Order { action: :retest, device: DeviceId { account: "1234", zone: 1 }, reason: "Why" }
+  var evidence = State.new(), made: List<CodedTally> = [CodedTally {}]
+  for at, step in steps.first_items(190) {  // These don't reach attempt 99.
+    edit tally = made[made.size - 1]
+    match step {
+      :trip(kind) => {
+        tally.trips.push(pairs[kind].activation)
+        tally.open[kind] += 1
+        _ = evidence.record(report("1234", at, "{pairs[kind].activation} 01 001", 1s * at))
+      }
+      :restore(kind) => {
+        tally.restores += 1
+        tally.open[kind] = max(tally.open[kind] - 1, 0)
+        _ = evidence.record(report("1234", at, "{pairs[kind].restore} 01 001", 1s * at))
+      }
+      :retest => {
+        if tally.status(code) != "silent" { made.push(CodedTally {}) }
+        _ = evidence.carry_out(retest, walk)
+      }
+    }
+  }
+
+  filed = csv.rows(format(evidence, walk), ',')
+  expect filed[1..].map(cells => cells[4..7].join(" "))
+    == made.map(tally => "{tally.status(code)} {tally.trips.size} {tally.restores}")
+
+  current = made[made.size - 1]
+  shown = copy results.format(evidence, walk).lines()[3]
+  expect shown.starts_with(current.status(code))
+  if code != ""
+      and current.trips.all(sent => "{sent}" != code)
+      and current.trips.last() is some(last) {
+    expect shown.contains("expected {code}, sent {last}")
+  } else {
+    expect not shown.contains("expected")
+  }
+}

@@ -58,6 +58,7 @@ def start():
     command = [os.environ["PROGRAM"], "--listen", f"127.0.0.1:{PORT}", "--data", "data"]
     command += ["--results-port", str(PORT + 1), "--devices", "list.csv"]
     command += ["--codes", "1110:3110", "--tolerance", "10m", "--control-port", str(PORT + 2)]
+    command += ["--codes", "1115:3115"]
     with open("output.txt", "w") as output:
         server = subprocess.Popen(command, stdout=output)
     while server.poll() is None and len(open("output.txt").readlines()) < 4:
@@ -77,9 +78,15 @@ def walk(account):
         assert exchange(PORT, sent) == b"".join(ack(account, at + 1) for at in batch)
 
 
+def listed_code(zone):
+    """Every zone will send 1110, which is wrong only for the last."""
+    return "1115" if zone == ZONES - 1 else "1110" if zone % 2 else ""
+
+
 with open("list.csv", "w") as devices:
-    devices.write("account,zone\n")
-    devices.writelines(f"{account},{zone}\n" for account in ACCOUNTS for zone in range(ZONES))
+    devices.write("account,zone,code\n")
+    for account in ACCOUNTS:
+        devices.writelines(f"{account},{zone},{listed_code(zone)}\n" for zone in range(ZONES))
 
 server = start()
 try:
@@ -113,8 +120,9 @@ try:
 
     results = exchange(PORT + 1).decode()
     lines = results.splitlines()
-    assert lines[0] == "50000 of 100000 passed, 50000 unfinished, 0 silent, 0 unlisted", lines[0]
+    assert lines[0] == "49900 of 100000 passed, 50100 unfinished, 0 silent, 0 unlisted", lines[0]
     assert lines[1].startswith("FULL") and len(lines) == 100_004
+    assert sum(line.endswith("  expected 1115, sent 1110") for line in lines) == 100
 
     assert ask("retest A000 1 Late") == ask("skip A000 1 Late") == "error: full\n"
     record = ask("record").splitlines()
