@@ -54,6 +54,15 @@ fn make_rows(evidence: State, walk: Plan) -> List<Row> {
   // A row gives the verdict on its own device's current attempt, and only a listed device can pass.
   claim every row in result { is_right(row, evidence, walk) }
 
+  // A device with a code is never shown as passed on other codes alone, or on a possible resend.
+  claim every row in result {
+    if row.standing is :passed and walk.listed.get(row.device)?.code is some(code) {
+      any entry in evidence.filed_in_current(row.device) {
+        entry.code == code and not entry.may_be_resend
+      }
+    }
+  }
+
   var rows = List<Row>()
   for device, listing in walk.listed {
     invariant every row in rows { is_right(row, evidence, walk) }

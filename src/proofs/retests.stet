@@ -34,9 +34,13 @@ pub fn status_after_retest(
   proved require state.is_valid()
 
   // Whatever was counted before, it passes only if it sends both an activation and its restore.
+  // If it has a code, that's the activation.
   claim if result is some(:passed) {
+    code = walk.listed.get(order.device)?.code
     any pair in walk.codes {
-      has_sent(later, order.device, pair.activation) and has_sent(later, order.device, pair.restore)
+      (code is none or code == pair.activation)
+        and has_sent(later, order.device, pair.activation)
+        and has_sent(later, order.device, pair.restore)
     }
   }
 
