@@ -41,7 +41,7 @@ passed      1234     001   Lobby smoke         1            1         2027-01-06
 | Status | The device |
 |-|-|
 | passed | has activated, and each activation has had a later restore of its own |
-| unfinished | is owed a restore, has restored without activating, or has only activations that may be resends |
+| unfinished | is owed a restore, has restored without activating, or has only activations that may be resends or have the wrong code |
 | silent | has sent none of the given codes |
 | unlisted | has sent one of them, but isn't on the list |
 | skipped | is silent, and you've marked it as not tested |
@@ -59,6 +59,27 @@ For a real panel:
   alarm, with no warning. That can happen if the panel gives it the same sequence number as that
   device's earlier alarm, within five minutes or after its clock is set back. So if a panel restarts,
   check on the panel itself that nothing is in alarm.
+
+## Saying which code a device should send
+
+Any given pair of codes passes a device, unless the list has a `code` for it. That column is optional,
+and its heading is in lower case like the others, or it's ignored:
+
+```
+account,zone,label,code
+1234,1,Lobby smoke,1110
+1234,2,Stair pull station,1115
+1234,3,Attic heat,
+```
+
+A cell is blank, or has one of the activation codes in `--codes`. With anything else, the receiver names
+the device and exits with 2.
+
+- A device with a code passes only on an activation with that code. If it has activated only with
+  others, it's unfinished, and its note names the last: `expected 1110, sent 1115`.
+- Once the panel is put right, just trip the device again. **The wrong activation still needs its own
+  restore,** so let the panel send that before you reprogram it, or else retest the device.
+- The counts and times take in all of the given codes. A device that has sent any of them isn't silent.
 
 ## Retesting, skipping and the record
 
@@ -99,8 +120,9 @@ A command that gets no answer may or may not have been saved, so look at the rec
 and a restore that first arrive after a retest can pass the device. Let the panel send all that it's
 holding before you retest. A repeat is still a repeat.
 
-After a restart, with or without the option, every attempt is judged by the codes given then. A device
-that's dropped from the list is unlisted, with all its reports as attempt 1, until you list it again.
+After a restart, with or without the option, every attempt is judged by the list and codes given then.
+A device that's dropped from the list is unlisted, with all its reports as attempt 1, until you list
+it again.
 
 ## What it assumes of the protocol
 
@@ -147,25 +169,27 @@ Proved, taking the store's word for what its tables do:
 - **New reports.** One is never taken for a repeat, or marked, unless one with the same account,
   number and event came before. What happens when a panel uses a number again is only tested, and
   NOTES.md has the cases that it gets wrong.
-- **Verdicts.** An attempt is judged passed exactly when it has an unmarked activation and each
-  activation has a later restore of its own: by arrival, by timestamp and in the panel's own order, and
-  both with and without the possible resends. So a marked restore never clears an unmarked alarm. An
-  attempt is judged silent exactly when it has none of the codes. Working out the panel's order from
-  its sequence numbers is only tested.
+- **Verdicts.** An attempt is judged passed exactly when it has an unmarked activation, with the
+  device's code if it has one, and each activation with any given code has a later restore of its own:
+  by arrival, by timestamp and in the panel's own order, and both with and without the possible
+  resends. So a marked restore never clears an unmarked alarm. An attempt is judged silent exactly when
+  it has none of the given codes. Working out the panel's order from its sequence numbers is only tested.
 - **Commands.** A retest or skip loses no report, changes nothing that tells a repeat, and alters no
   earlier attempt or other device. It gets the first refusal that applies, from `not listed` to
   `too many attempts`, and then changes nothing. Otherwise it's carried out, and leaves its device
   silent or skipped. It's answered `ok` only once the store has saved it. Reading the line, the
   answers' words and `not saved` are only tested.
 - **Retests.** A counted report goes last in its device's current attempt, and changes no other. After a
-  retest, a device passes only if it sends an activation and its restore. Resends of counted reports,
-  however many or late, never pass it by themselves. That holds only while the panel hasn't given
-  their numbers to different events, after which they can count as new.
+  retest, a device passes only if it sends an activation, with its code if it has one, and that
+  activation's restore. Resends of counted reports, however many or late, never pass it by themselves.
+  That holds only while the panel hasn't given their numbers to different events, after which they can
+  count as new.
 - **Results.** Every listed device has a row, and so does every other that has activated or restored.
   A listed device's row has its account, its zone and the verdict on its current attempt, which is
-  "skipped" exactly when that's silent and has a skip. Any other row says "unlisted". The proof stops
-  where the cells are laid out as text. That no device has two rows, the other columns, the summary
-  line and the CSV record are only tested.
+  "skipped" exactly when that's silent and has a skip. Any other row says "unlisted". The row of a
+  device with a code never says "passed" unless its current attempt has an unmarked report with that
+  code. The proof stops where the cells are laid out as text. That no device has two rows, the other
+  columns, the summary line and the CSV record are only tested.
 
 The rest is only tested. That includes reading the list and the options, passing those and the clock
 to the code above, splitting the stream into frames, simultaneous connections, and that acknowledged
