@@ -148,50 +148,55 @@ NOTES.md has the open questions, and the rule that tells a repeat from a new eve
 
 ## What's proved, and what's tested
 
-Proved, taking the store's word for what its tables do:
-- **Frames.** One with a bad length or checksum is refused with no reply, and no report is accepted
-  whose timestamp is outside the tolerance. An intact, readable report with a timestamp inside it is
-  always accepted, with its own account, number, event and time. The CRC's arithmetic, the reading of
-  fields and the text of the replies are only tested.
-- **Acknowledgments.** Every accepted report goes to the store, and gets its ACK exactly when the
-  store says that it's counted or a repeat. Each reply is sent before the next frame is read. A report
-  gets none if saving fails, or if it's new and the data folder is full. A report from outside the
-  tolerance is never saved. Until the folder is full, it gets its ACK exactly when it's the newest copy
-  of a counted report, timestamp and all.
-- **Filing.** A counted report goes last in the history of its own account and zone, with its code and
-  time. No other device's history changes, and a repeat changes none. No save changes or removes
-  evidence, which is also checked at run time.
-- **Resends.** An accepted copy of a counted report is a repeat, whatever came between, if its
-  timestamp is no later. With a later timestamp it's a repeat if its panel has sent nothing else. It's
-  also one for five minutes and up to 4,999 more of the panel's reports, and if it's counted after
-  that, it's marked as a possible resend. Those last two hold only while the panel hasn't given its
-  number to a different event.
-- **New reports.** One is never taken for a repeat, or marked, unless one with the same account,
-  number and event came before. What happens when a panel uses a number again is only tested, and
-  NOTES.md has the cases that it gets wrong.
-- **Verdicts.** An attempt is judged passed exactly when it has an unmarked activation, with the
-  device's code if it has one, and each activation with any given code has a later restore of its own:
-  by arrival, by timestamp and in the panel's own order, and both with and without the possible
-  resends. So a marked restore never clears an unmarked alarm. An attempt is judged silent exactly when
-  it has none of the given codes. Working out the panel's order from its sequence numbers is only tested.
-- **Commands.** A retest or skip loses no report, changes nothing that tells a repeat, and alters no
-  earlier attempt or other device. It gets the first refusal that applies, from `not listed` to
-  `too many attempts`, and then changes nothing. Otherwise it's carried out, and leaves its device
-  silent or skipped. It's answered `ok` only once the store has saved it. Reading the line, the
-  answers' words and `not saved` are only tested.
-- **Retests.** A counted report goes last in its device's current attempt, and changes no other. After a
-  retest, a device passes only if it sends an activation, with its code if it has one, and that
-  activation's restore. Resends of counted reports, however many or late, never pass it by themselves.
-  That holds only while the panel hasn't given their numbers to different events, after which they can
-  count as new.
-- **Results.** Every listed device has a row, and so does every other that has activated or restored.
-  A listed device's row has its account, its zone and the verdict on its current attempt, which is
-  "skipped" exactly when that's silent and has a skip. Any other row says "unlisted". The row of a
-  device with a code never says "passed" unless its current attempt has an unmarked report with that
-  code. The proof stops where the cells are laid out as text. That no device has two rows, the other
-  columns, the summary line and the CSV record are only tested.
+Two reports *match* if they have the same account, sequence number, code, partition and zone. A report
+that matches an earlier one may be a *repeat*, which isn't counted again. If it comes too late to be
+sure of that, it's counted as a *possible resend*.
 
-The rest is only tested. That includes reading the list and the options, passing those and the clock
-to the code above, splitting the stream into frames, simultaneous connections, and that acknowledged
-reports and commands survive crashes and power failures. test/walk.py fills the built program to its
-limit of 250,000 reports. It hasn't been tried against a real panel.
+These rules are proved, assuming that Stet's storage library works as it says:
+- **Frames.** A frame with a bad length or checksum is refused, with no reply. A readable report with a
+  timestamp is accepted exactly when that's inside the tolerance, and keeps its own account, number,
+  event and time. Computing the CRC, reading the fields and wording the replies are only tested.
+- **Acknowledgments.** An accepted report gets its ACK exactly when it has been saved or is a repeat, and
+  before the next frame is read. So it gets none if saving fails, or if it's new and the data folder is
+  full. A report from outside the tolerance is never saved. Until the folder is full, it gets an ACK
+  exactly when it matches a counted report and has the timestamp of that report's newest copy.
+- **Filing.** A counted report is added to the current attempt of its own device, with its code and time.
+  No other attempt or device changes, and a repeat adds nothing. No saved report is ever changed or
+  removed.
+- **New reports.** A report that matches no earlier one is never taken for a repeat or a possible resend.
+- **Resends.** An accepted report that matches a counted one is a repeat in each of these cases.
+  Otherwise, if it's counted, it's counted as a possible resend.
+  - Its timestamp is no later.
+  - Its panel has sent nothing else since.
+  - Its timestamp is at most five minutes later, and its panel has sent under 5,000 reports since.
+- **Verdicts.** An attempt is silent exactly when it has none of the given codes. It's passed exactly
+  when both of these hold:
+  - It has an activation that isn't a possible resend, with the device's code if the list gives one.
+  - Every activation, with any given code, has a later restore of its own. That has to be so by arrival,
+    by timestamp and in the order that the panel made them, both with and without the possible resends.
+    Working out the panel's order from its sequence numbers is only tested.
+- **Commands.** A retest or skip loses no report, moves none to another attempt, and has no effect on
+  what's a repeat. It changes no other device, and no attempt that had already ended. It gets the first
+  refusal that applies, from `not listed` to `too many attempts`, and then changes nothing. Otherwise it
+  leaves its device silent or skipped, and the answer is `ok` only once that's saved. Reading the
+  command, wording and sending its answer, and `not saved` are only tested. So is keeping a retest's
+  reason through the next retest or skip.
+- **Retests.** After a retest, a device passes only if it sends an activation, with its code if it has
+  one, and a restore for it. Resends of counted reports never pass it by themselves.
+- **The table.** Every listed device has a row, with its account, its zone and the verdict on its current
+  attempt. A silent device that you've skipped says "skipped". Any other device that has activated or
+  restored has a row that says "unlisted". The other columns, the layout as text, and that no device has
+  two rows are only tested.
+
+**What's said of resends, here and after a retest, is proved only until a panel gives the same sequence
+number to a different event,** as it may after a restart. Then a resend can count as a new report. And a
+new report that matches an old one can be dropped as a repeat. NOTES.md has those cases.
+
+The rest is only tested:
+- The table's summary line, and all of the CSV record, including its statuses.
+- Reading the list and the options, and passing those and the clock to the proved code.
+- Splitting what a panel sends into frames, and serving several connections at once.
+- That acknowledged reports and commands survive crashes and power failures.
+
+test/walk.py fills the built program to its limit of 250,000 reports. The receiver hasn't been tried
+against a real panel.
