@@ -53,6 +53,22 @@ test "resends from before a retest don't pass the device" {
   expect row(evidence, walk()) == "unfinished 1 1 attempt 2; needs a new activation"
 }
 
+test "two restores that each come too early in one way don't clear an alarm between them" {
+  var evidence = State.new(), attempt = ""
+  if each(false, true) {
+    hear(edit evidence, [(49, 1110)])
+    expect evidence.carry_out(order(:retest), walk()) == :began(2)
+    attempt = "attempt 2; "
+  }
+
+  for at, sent in [(50, 3110), (2, 1110), (1, 3110)] { hear(edit evidence, [sent], 5s * at) }
+  expect row(evidence, walk())
+    == "unfinished 1 2 {attempt}needs restore 1 x 3110 (its reports are numbered out of order)"
+
+  hear(edit evidence, [(3, 3110)], 15s)
+  expect row(evidence, walk()).starts_with("passed 1 3")
+}
+
 // Zone 1 should send 1110, and 1115 is given too.
 fn walk_with_code() -> Plan {
   plan.parse(
