@@ -16,14 +16,17 @@ pub type Status = passed | unfinished | silent
 // `history` is in the order that the reports arrived. `expected` is the device's code, if the list
 // gives it one.
 pub fn status(history: [Entry], pairs: Codes, expected: Code? = none) -> Status {
-  // A device passes exactly when it has an activation that's surely new, with its code if it has
+  // A device has earned a pass when it has an activation that's surely new, with its code if it has
   // one, and each activation with any given code has its own later restore.
-  claim (result is :passed)
-    == ((any entry in history {
-      not entry.may_be_resend
-        and (expected is none or expected == entry.code)
-        and any pair in pairs { entry.code == pair.activation }
-    }) and every pair in pairs { is_restored_either_way(history, pair) })
+  spec is_earned = (any entry in history {
+    not entry.may_be_resend
+      and (expected is none or expected == entry.code)
+      and any pair in pairs { entry.code == pair.activation }
+  }) and every pair in pairs { is_restored_either_way(history, pair) }
+
+  // It passes only then. It always does, unless its timestamps and numbers are both out of order.
+  claim if result is :passed { is_earned }
+  claim if is_earned and is_orderly(history) { result is :passed }
 
   // It's silent exactly when it has sent none of the inspector's codes.
   claim (result is :silent) == every entry in history {
@@ -82,7 +85,8 @@ pub fn has_new_activation(history: [Entry], pairs: Codes, expected: Code?) -> Bo
 
 // There's no telling whether a possible resend is a new event, so a device has to pass either way.
 pub fn restores_owed(history: [Entry], pair: CodePair) -> Size {
-  claim (result == 0) == is_restored_either_way(history, pair)
+  claim if result == 0 { is_restored_either_way(history, pair) }
+  claim if is_restored_either_way(history, pair) and is_orderly(history) { result == 0 }
 
   owed = owed_in_any_order(history, pair)
   if history.all(entry => not entry.may_be_resend) { return owed }
@@ -154,7 +158,35 @@ proof fn sure_alarm_has_sure_restore(history: [Entry], sure: [Entry], pair: Code
 // Both with and without the possible resends.
 spec fn is_restored_either_way(history: [Entry], pair: CodePair) -> Bool {
   sure = history.filter(entry => not entry.may_be_resend)
-  is_restored_in_every_order(history, pair) and is_restored_in_every_order(sure, pair)
+  has_own_restores(history, pair) and has_own_restores(sure, pair)
+}
+
+spec fn has_own_restores(entries: [Entry], pair: CodePair) -> Bool {
+  any own: SpecMap<Int, Int> { is_pairing(entries, pair, own) }
+}
+
+// Whether `own` takes each activation's position to that of a restore which no other is given.
+spec fn is_pairing(entries: [Entry], pair: CodePair, own: SpecMap<Int, Int>) -> Bool {
+  every alarm in 0..entries.size {
+    if entries[alarm].code == pair.activation {
+      own.get(alarm) is some(restore)
+        and can_restore(entries, pair, alarm, restore)
+        and every other in 0..entries.size { other == alarm or own.get(other) != restore }
+    }
+  }
+}
+
+// One and the same restore has to follow the activation in all three ways.
+spec fn can_restore(entries: [Entry], pair: CodePair, alarm: Int, restore: Int) -> Bool {
+  0 <= alarm < restore < entries.size
+    and entries[restore].code == pair.restore
+    and entries[alarm].sent_at <= entries[restore].sent_at
+    and entries[alarm].place <= entries[restore].place
+}
+
+// Whether the timestamps, or else the numbers, agree with the order of arrival.
+spec fn is_orderly(entries: [Entry]) -> Bool {
+  entries.sorted((a, b) => a.sent_at < b.sent_at) or entries.sorted((a, b) => a.place < b.place)
 }
 
 spec fn is_restored_in_every_order(entries: [Entry], pair: CodePair) -> Bool {

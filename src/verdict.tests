@@ -110,3 +110,58 @@ test "every history of up to seven reports agrees with matching them by hand" {
     }
   }
 }
+
+type Small = Int where 0 <= it <= 4
+data Sent { is_alarm: Bool, second: Small, place: Small }
+
+fn history_of(sent: [Sent]) -> List<Entry> {
+  sent.map(one => Entry {
+    ..entry(if one.is_alarm { 1110 } else { 3110 }, one.second),
+    place: one.place,
+  })
+}
+
+// The ticket's words, done by trying every way to give the alarms from `at` on their own restores.
+fn fewest_unrestored(sent: [Sent], at: Size = 0, used: [Int] = []) -> Int {
+  alarm = sent.get(at) else return 0
+  if not alarm.is_alarm { return fewest_unrestored(sent, at + 1, used) }
+
+  var fewest = 1 + fewest_unrestored(sent, at + 1, used)
+  for later, restore in sent {
+    follows = later > at and restore.second >= alarm.second and restore.place >= alarm.place
+    if follows and not restore.is_alarm and not used.has(later) {
+      fewest = min(fewest, fewest_unrestored(sent, at + 1, used + [later]))
+    }
+  }
+
+  fewest
+}
+
+fn expect_right_debt(sent: [Sent]) {
+  owed = restores_owed(history_of(sent), fire)
+  if sent.map(one => one.second).is_sorted() or sent.map(one => one.place).is_sorted() {
+    expect owed == fewest_unrestored(sent)
+  } else {
+    expect fewest_unrestored(sent) <= owed <= sent.count(one => one.is_alarm)
+  }
+}
+
+test "every history of up to four reports, however stamped and numbered, owes what a search says" {
+  for size in 0..=4 {
+    for number in 0..18.pow(size) {
+      digits = List.filled_by(size, at => number / 18.pow(at) % 18)
+      expect_right_debt(digits.map(digit => Sent {
+        is_alarm: digit < 9,
+        second: digit / 3 % 3,
+        place: digit % 3,
+      }))
+    }
+  }
+}
+
+test "a longer history owes what a search says, whichever orders it has" (drawn: List<Sent>) {
+  sent = drawn.first_items(10)  // The search takes exponential time.
+  expect_right_debt(sent)
+  expect_right_debt(sent.sorted_by(one => one.second))
+  expect_right_debt(sent.sorted_by(one => one.place))
+}
