@@ -9,7 +9,7 @@ The standard wasn't at hand, so the framing is written from memory and hasn't me
 
 ## Rules that must always hold
 1. A device never passes unless it has activated in its current attempt, and each activation in that
-   attempt has a later restore of its own.
+   attempt has a restore of its own that follows it by arrival, timestamp and number, all at once.
 2. A frame with a bad length or checksum, or a timestamp outside the tolerance, is never evidence.
 3. A resent report is acknowledged again, and counted once. If it's too late to be told from a new
    event, it still never clears an alarm that was surely new.
@@ -41,8 +41,8 @@ The standard wasn't at hand, so the framing is written from memory and hasn't me
   different event, it's marked as a possible resend, and the device's row says so while a restore is
   owed. A device has to pass both with and without the marked reports. Reports that were saved before
   there was such a mark don't have it.
-- A restore has to follow its activation by arrival, by timestamp and by sequence number. Where two
-  reports have the same timestamp or number, that order takes them as they arrived.
+- Where two reports have the same timestamp or number, that order takes them as they arrived.
+- Each pair of codes is matched by itself. Reports with other codes can't make it miss a pairing.
 - A number up to 100 behind the panel's furthest, counting round 9999, is an earlier report's, unless
   the panel had just used it for a different event, which shows a restart. Any other number is a later
   report's. Reports that were saved before numbers were kept are taken as they arrived.

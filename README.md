@@ -46,6 +46,11 @@ passed      1234     001   Lobby smoke         1            1         2027-01-06
 | unlisted | has sent one of them, but isn't on the list |
 | skipped | is silent, and you've marked it as not tested |
 
+One and the same restore has to follow an activation by arrival, by timestamp and by sequence number.
+**If an attempt's timestamps and numbers both disagree with its order of arrival, it may stay unfinished
+though each activation has such a restore.** Each restore is then tried only on the waiting activation
+that's numbered nearest before it, and is ignored if it's stamped earlier than that one.
+
 For a real panel:
 - Listen on an address that it can reach, such as `:9000`. Unencrypted DC-09 has no sign-in, so
   anyone who can reach that port can forge a report. The results port is for this machine only.
@@ -169,12 +174,12 @@ These rules are proved, assuming that Stet's storage library works as it says:
   - Its timestamp is no later.
   - Its panel has sent nothing else since.
   - Its timestamp is at most five minutes later, and its panel has sent under 5,000 reports since.
-- **Verdicts.** An attempt is silent exactly when it has none of the given codes. It's passed exactly
-  when both of these hold:
+- **Verdicts.** An attempt is silent exactly when it has none of the given codes. It's passed only if
+  both of these hold. It always is then, unless its timestamps and numbers are both out of order.
   - It has an activation that isn't a possible resend, with the device's code if the list gives one.
-  - Every activation, with any given code, has a later restore of its own. That has to be so by arrival,
-    by timestamp and in the order that the panel made them, both with and without the possible resends.
-    Working out the panel's order from its sequence numbers is only tested.
+  - Every activation, with any given code, has a restore of its own that's later by arrival, by
+    timestamp and in the order that the panel made them, all at once. That has to be so both with and
+    without the possible resends. Working out the panel's order from its sequence numbers is only tested.
 - **Commands.** A retest or skip loses no report, moves none to another attempt, and has no effect on
   what's a repeat. It changes no other device, and no attempt that had already ended. It gets the first
   refusal that applies, from `not listed` to `too many attempts`, and then changes nothing. Otherwise it

@@ -3,6 +3,8 @@ import ./ids { Code }
 
 pub data CodePair { activation: Code, restore: Code }
 
+pub fn CodePair.has(self, code: Code) -> Bool { code == @activation or code == @restore }
+
 pub CodePair is Shown {
   fn text(self) -> Text { "{@activation.zero_pad(4)}:{@restore.zero_pad(4)}" }
 }

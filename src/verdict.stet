@@ -1,6 +1,9 @@
 // Decides whether a device has passed, from the reports that were counted for it.
+import sorted
 import ./codes { CodePair, Codes }
 import ./ids { Code }
+
+part proofs/pairing
 
 pub data Entry {
   code: Code,
@@ -54,7 +57,7 @@ pub fn status(history: [Entry], pairs: Codes, expected: Code? = none) -> Status 
   } by {
     prove every pair in pairs {
       every at in 0..history.size {
-        if is_restored(surely_new(history), pair)
+        if has_own_restores(surely_new(history), pair)
             and history[at].code == pair.activation
             and not history[at].may_be_resend {
           any later in history[at..] { later.code == pair.restore and not later.may_be_resend }
@@ -88,71 +91,97 @@ pub fn restores_owed(history: [Entry], pair: CodePair) -> Size {
   claim if result == 0 { is_restored_either_way(history, pair) }
   claim if is_restored_either_way(history, pair) and is_orderly(history) { result == 0 }
 
-  owed = owed_in_any_order(history, pair)
+  owed = count_unrestored(history, pair)
   if history.all(entry => not entry.may_be_resend) { return owed }
 
-  max(owed, owed_in_any_order(surely_new(history), pair))
+  max(owed, count_unrestored(surely_new(history), pair))
 }
 
 fn surely_new(history: [Entry]) -> List<Entry> { history.filter(entry => not entry.may_be_resend) }
 
+// The activations that await a restore, by rank and then by position in the history.
+type Waiting = sorted.SortedMap<(Int, Int), ()>
+
 // A restore has to follow its activation as they arrived, by their timestamps and by their numbers.
 // An old restore may be held up on the way or be given a new timestamp, a panel's clock may be set
 // back, and its numbers may start again.
-fn owed_in_any_order(history: [Entry], pair: CodePair) -> Size {
-  claim (result == 0) == is_restored_in_every_order(history, pair)
-
-  owed = max(count_unrestored(history, pair), count_unrestored(by_timestamp(history), pair))
-  max(owed, count_unrestored(by_number(history), pair))
-}
-
-// Reports from the same second stay in the order that they arrived.
-fn by_timestamp(history: [Entry]) -> List<Entry> {
-  claim result.sorted((a, b) => a.sent_at < b.sent_at)
-  claim keeps_ties(result, history, (a, b) => a.sent_at < b.sent_at)
-
-  history.sorted_by(entry => entry.sent_at)
-}
-
-fn by_number(history: [Entry]) -> List<Entry> {
-  claim result.sorted((a, b) => a.place < b.place)
-  claim keeps_ties(result, history, (a, b) => a.place < b.place)
-
-  history.sorted_by(entry => entry.place)
-}
-
+//
+// Each restore is tried on the waiting activation that ranks nearest before it, which leaves those
+// that are easier to follow. They rank by number if the numbers are out of order, and otherwise by
+// timestamp. If both are out of order, that can miss a pairing.
 fn count_unrestored(entries: [Entry], pair: CodePair) -> Size {
-  claim (result == 0) == is_restored(entries, pair)
+  claim if result == 0 { has_own_restores(entries, pair) }
+  claim if has_own_restores(entries, pair) and is_orderly(entries) { result == 0 }
 
-  var unrestored = 0, spare_restores = 0
-  for at, entry in reverse entries {
-    invariant 0 <= unrestored <= entries.size - at and 0 <= spare_restores <= entries.size - at
-    invariant spare_restores - unrestored == surplus(entries[at..], pair)
-    invariant (unrestored == 0)
-      == every start in at..entries.size { surplus(entries[start..], pair) >= 0 }
+  by_number = not is_numbered_in_order(entries, pair)
+  var waiting: Waiting = sorted.SortedMap.new()
+  spec var given = SpecMap<Int, Int>()
+  spec is_solvable = has_own_restores(entries, pair) and is_orderly(entries)
+  proof can_finish_at_first(entries, pair)
+  for at, entry in entries {
+    invariant waiting.is_valid() and is_waiting(entries, pair, by_number, at, given, waiting)
+    invariant is_paired_so_far(entries, pair, at, given)
+    invariant if is_solvable { can_finish(entries, pair, at, given) }
 
-    if entry.code == pair.restore { spare_restores += 1 }
-    if entry.code == pair.activation {
-      if spare_restores > 0 { spare_restores -= 1 } else { unrestored += 1 }
+    key = (entry.rank(by_number), at)
+    spec earlier = given
+    if entry.code == pair.restore
+        and nearest_before(waiting, key) is some(nearest)
+        and entries[nearest.1].sent_at <= entry.sent_at
+        and entries[nearest.1].place <= entry.place {
+      prove if is_solvable {
+        can_finish(entries, pair, at + 1, given.with_entry(nearest.1, at))
+      } by {
+        nearest_is_best(entries, pair, at, given, nearest.1)
+      }
+
+      _ = waiting.remove(nearest)
+      spec given = given.with_entry(nearest.1, at)
+    } else {
+      prove if is_solvable { can_finish(entries, pair, at + 1, given) } by {
+        spare_is_not_needed(entries, pair, at, given)
+      }
+    }
+
+    if entry.code == pair.activation { _ = waiting.put(key, ()) }
+  }
+
+  proof waiting.size_counts_entries()
+  prove if waiting.size == 0 { is_pairing(entries, pair, given) }
+  prove if waiting.size > 0 { not can_finish(entries, pair, entries.size, given) } by {
+    left = waiting.entries()[0].key
+    prove waiting.has(left)
+    prove entries[left.1].code == pair.activation and not given.has(left.1)
+  }
+
+  waiting.size
+}
+
+fn Entry.rank(self, by_number: Bool) -> Int {
+  if by_number { @place } else { @sent_at.micros() }
+}
+
+// Other codes are left out, so that they have no say in how this pair's reports are matched.
+fn is_numbered_in_order(entries: [Entry], pair: CodePair) -> Bool {
+  claim result == every later in 0..entries.size {
+    every earlier in 0..later {
+      if pair.has(entries[earlier].code) and pair.has(entries[later].code) {
+        entries[earlier].place <= entries[later].place
+      }
     }
   }
 
-  unrestored
+  entries.filter(entry => pair.has(entry.code)).map(entry => entry.place).is_sorted()
 }
 
-proof fn sure_alarm_has_sure_restore(history: [Entry], sure: [Entry], pair: CodePair, at: Int) {
-  require sure == history.filter(entry => not entry.may_be_resend), is_restored(sure, pair)
-  require 0 <= at < history.size, history[at].code == pair.activation, not history[at].may_be_resend
-  claim any later in history[at..] { later.code == pair.restore and not later.may_be_resend }
+fn nearest_before(waiting: Waiting, limit: (Int, Int)) -> (Int, Int)? {
+  proved require waiting.is_valid()
+  claim if result is some(nearest) { waiting.has(nearest) and nearest <= limit }
+  claim every key: (Int, Int) {
+    if waiting.has(key) and key <= limit { result is some(nearest) and key <= nearest }
+  }
 
-  // The sure reports from the alarm on are a tail of `sure` with an activation, so it has a
-  // restore.
-  earlier = history[..at].filter(entry => not entry.may_be_resend)
-  rest = history[at..].filter(entry => not entry.may_be_resend)
-  prove sure[earlier.size..] == rest
-  prove count_code(rest, pair.activation) > 0
-  prove surplus(rest, pair) >= 0
-  prove any later in rest { later.code == pair.restore }
+  waiting.iter().at_most(limit).descending().next()?.key
 }
 
 // Both with and without the possible resends.
@@ -187,22 +216,6 @@ spec fn can_restore(entries: [Entry], pair: CodePair, alarm: Int, restore: Int) 
 // Whether the timestamps, or else the numbers, agree with the order of arrival.
 spec fn is_orderly(entries: [Entry]) -> Bool {
   entries.sorted((a, b) => a.sent_at < b.sent_at) or entries.sorted((a, b) => a.place < b.place)
-}
-
-spec fn is_restored_in_every_order(entries: [Entry], pair: CodePair) -> Bool {
-  is_restored(entries, pair)
-    and is_restored(by_timestamp(entries), pair)
-    and is_restored(by_number(entries), pair)
-}
-
-// Each activation can be given a later restore of its own just when, from any report on, there are
-// at least as many restores as activations.
-spec fn is_restored(entries: [Entry], pair: CodePair) -> Bool {
-  every start in 0..entries.size { surplus(entries[start..], pair) >= 0 }
-}
-
-spec fn surplus(entries: [Entry], pair: CodePair) -> Int {
-  count_code(entries, pair.restore) - count_code(entries, pair.activation)
 }
 
 spec fn count_code(entries: [Entry], code: Code) -> Int {

@@ -165,3 +165,19 @@ test "a longer history owes what a search says, whichever orders it has" (drawn:
   expect_right_debt(sent.sorted_by(one => one.second))
   expect_right_debt(sent.sorted_by(one => one.place))
 }
+
+fn numbered(code: Code, second: Int, place: Int) -> Entry { Entry { ..entry(code, second), place } }
+
+test "a pairing can be missed only if that pair's timestamps and numbers are both out of order" {
+  alarms: List<Entry> = [numbered(1110, 0, 1), numbered(1110, 20, 2)]
+  others: List<Entry> = [numbered(1602, 0, 0), numbered(1137, 0, 0), numbered(3137, 0, 0)]
+  expect status(alarms + [numbered(3110, 10, 3), numbered(3110, 30, 4)] + others, pairs) == :passed
+
+  // The first restore is tried only on the second alarm, which is stamped after it.
+  expect restores_owed(alarms + [numbered(3110, 10, 4), numbered(3110, 30, 3)], fire) == 1
+}
+
+test "an overtaken restore that keeps its timestamp still clears its own alarm" {
+  sent: List<(Code, Int)> = [(1110, 4), (1110, 6), (3110, 7), (3110, 5)]
+  expect status(sent.map(((code, made)) => numbered(code, made, made)), pairs) == :passed
+}
