@@ -251,3 +251,16 @@ test "whatever is lost and resent, a pass needs each restore to be made after it
     expect has_earned_pass(made) or format(evidence, walk).starts_with("0 of 1 passed")
   }
 }
+
+test "a wrong code doesn't pass a device, however the column's heading is written" {
+  heading = each("Code", "code\u{a0}")
+  walk = plan.parse(
+    "account,zone,label,{heading}\n1234,1,Lobby smoke,1110\n",
+    pairs + [CodePair { activation: 1115, restore: 3115 }],
+  )
+  var evidence = State.new()
+  for at, code in [1115, 3115] { _ = evidence.record(report("1234", at, "{code} 01 001", 0s)) }
+
+  row = copy format(evidence, walk).lines()[3]
+  expect row.starts_with("unfinished") and row.ends_with("  expected 1110, sent 1115")
+}
