@@ -573,3 +573,24 @@ test "a walk goes on with a code for each device, and is judged by the list at e
     expect ask("record").contains("\n1234,004,Kitchen heat,1,passed,")
   })
 }
+
+test "every other column that has a heading is named at the start" {
+  (others, named) = each<(Text, List<Text>)>(
+    ("Label, CODE\u{a0}", []),
+    (",, , ,\u{a0}", []),
+    ("event code,,codes", [`"event code"`, "codes"]),
+    ("Notes,notes,notes", ["Notes", "notes", "notes"]),
+  )
+  wide = "account,{others},zone\n1234,{",".repeat(others.count(","))},1\n"
+  scenarios.run(main, autostart: false, files: [("list.csv", wide.bytes)], () => {
+    expect start_and_list_ignored(arguments) == named
+    expect summary() == "0 of 1 passed, 0 unfinished, 1 silent, 0 unlisted"
+  })
+}
+
+// Returns the columns that standard error names as ignored.
+fn start_and_list_ignored(settings: Str) -> List<Text> {
+  since = checkpoint()
+  start(settings.words().map(word => copy word))
+  since.log_lines().filter_map(line => copy line.strip_prefix("ignored a column of the list: "))
+}

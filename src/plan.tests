@@ -43,3 +43,47 @@ test "a code keeps its leading zeros, as it does in --codes" {
   expect codes_in("account,zone,code\n1234,1,0000\n", pairs) == [0]
   expect codes_in("account,zone,code\n1234,1,0\n", pairs) fails BadList.bad_code(_)
 }
+
+// All of Unicode's white space, but for CR and LF.
+const spaces = "\t\u{b}\u{c} \u{85}\u{a0}\u{1680}\u{2000}\u{2001}\u{2002}\u{2003}\u{2004}\u{2005}"
+  + "\u{2006}\u{2007}\u{2008}\u{2009}\u{200a}\u{2028}\u{2029}\u{202f}\u{205f}\u{3000}"
+
+// A way to write a heading, and where to put its column.
+data Spelling { capitals: [Bool; 7], left: List<u8>, right: List<u8>, position: u8 }
+
+fn padding(picks: [u8]) -> Text {
+  picks.map(pick => "{spaces.char_list()[Int(pick) % spaces.char_count()]}").join("")
+}
+
+fn Spelling.write(self, heading: Str) -> Text {
+  var letters = ""
+  for at in 0..heading.size {
+    letter = heading[at..at + 1]
+    letters.add(if @capitals[at] { letter.upper_ascii() } else { letter })
+  }
+
+  padding(@left) + letters + padding(@right)
+}
+
+test "each heading is read however it's written, and can't be there twice" (
+  ways: [Spelling; 4],
+  again: Spelling,
+) {
+  cells: List<(Text, Text)> = [
+    ("account", "1234"),
+    ("zone", "7"),
+    ("label", "Hall"),
+    ("code", "1110"),
+  ]
+  order = [0, 1, 2, 3].sorted_by(at => ways[at].position)
+  header = order.map(at => ways[at].write(cells[at].0)).join(",")
+  row = order.map(at => cells[at].1).join(",")
+  expect parse("{header}\n{row}\n", fire).listed == Map.of_pairs([
+    (DeviceId { account: "1234", zone: 7 }, Listing { label: "Hall", code: 1110 }),
+  ])
+
+  for (heading, cell) in cells {
+    expect problem_with("{header},{again.write(heading)}\n{row},{cell}\n")
+      == "two columns have the heading {heading}"
+  }
+}
