@@ -19,6 +19,10 @@ out/main --listen 127.0.0.1:9000 --results-port 9001 --devices devices.csv --dat
   --codes 1110:3110 --codes 1115:3115 --allow-untimed
 ```
 
+The headings `account`, `zone`, `label` and `code` are read in any case, with any white space around
+them. If two columns have the same one of those, the receiver exits with 2. Any other column is ignored,
+and named on standard error at the start unless its heading is blank.
+
 To try it with no panel, send three reports from another terminal, in bash, and read the results:
 
 ```sh
@@ -67,8 +71,7 @@ For a real panel:
 
 ## Saying which code a device should send
 
-Any given pair of codes passes a device, unless the list has a `code` for it. That column is optional,
-and its heading is in lower case like the others, or it's ignored:
+Any given pair of codes passes a device, unless the list has a `code` for it. That column is optional:
 
 ```
 account,zone,label,code

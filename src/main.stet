@@ -75,6 +75,8 @@ fn main() {
   system.private_file_modes()  // so that this machine's other users can't read what it saves
   options = cli.read<Options>("walktest")
   walk = read_plan(options.devices.path(), options.codes)
+  for heading in walk.ignored_columns { Log.line("ignored a column of the list: {heading}") }
+
   policy = intake.Policy { tolerance: options.tolerance, allows_untimed: options.allow_untimed }
   with saved_state.Store = database.open_in(options.data.path()) {
     // A folder left over from another test would bring its passes with it.

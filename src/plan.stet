@@ -1,11 +1,13 @@
 // What the inspector is testing: the list of devices, and the codes to expect from them.
 import csv
+import unicode
 import ./codes { Codes }
 import ./ids { Code, DeviceId, Zone }
 
 pub data Plan {
   listed: Map<DeviceId, Listing>,  // In the list's order.
   codes: Codes,
+  ignored_columns: List<Text>,  // Their headings, apart from any that are blank.
 }
 
 // What the list says about a device.
@@ -19,12 +21,13 @@ type AccountCell = Text where ids.is_hex(it, 3, 16), "must be 3 to 16 hexadecima
 data ListRow { account: AccountCell, zone: Zone, label: Text = "", code: Text = "" }
 ListRow is csv.Csv
 
-pub type BadList = empty | listed_twice(DeviceId) | bad_code(DeviceId)
+pub type BadList = empty | heading_twice(Text) | listed_twice(DeviceId) | bad_code(DeviceId)
 
 pub BadList is Shown {
   fn text(self) -> LogLine {
     match self {
       :empty => "it has no devices"
+      :heading_twice(heading) => "two columns have the heading {heading}"
       :listed_twice(device) => "account {device.account} zone {device.zone} is listed twice"
       :bad_code(device) =>
         "account {device.account} zone {device.zone} has a code that isn't an activation in --codes"
@@ -34,15 +37,37 @@ pub BadList is Shown {
 
 // `list` is CSV with the columns account and zone, and perhaps label and code.
 pub fn parse(list: Str, pairs: Codes) -> Plan {
+  (respelled, ignored_columns) = read_headings(list)
   var listed = Map<DeviceId, Listing>()
-  for row in parse_rows(list) {
+  for row in parse_rows(respelled) {
     device = row.device()
     if listed.has(device) { fail BadList.listed_twice(device) }
     listed[device] = Listing { label: row.label, code: row.expected_code(pairs) }
   }
 
   if listed.is_empty() { fail BadList.empty }
-  Plan { listed, codes: pairs }
+  Plan { listed, codes: pairs, ignored_columns }
+}
+
+// Returns the list with ListRow's headings spelled as its fields are, and the other headings.
+fn read_headings(list: Str) -> (Text, List<Text>) {
+  var header = csv.reader(list, ',')
+  if not header.next() { return (list, []) }
+
+  fields = csv.column_names<ListRow>()
+  var found = Set<Text>(), changes = List<csv.Change>(), ignored = List<Text>()
+  for column, cell in header.row {
+    heading = unicode.trim(cell)
+    name = heading.lower_ascii()
+    if fields.has(name) {
+      if not found.add(name) { fail BadList.heading_twice(name) }
+      changes.push(:set(header.row_number, column, name))
+    } else if heading != "" {
+      ignored.push(heading)
+    }
+  }
+
+  (csv.with_changes(list, csv.Writer.for_programs(','), changes), ignored)
 }
 
 // Reads these as two cells of a list, so that a command can name a device however the list does.
@@ -54,8 +79,13 @@ pub fn parse_device(account: Str, zone: Str) -> DeviceId? {
 }
 
 fn parse_rows(list: Str) -> List<ListRow> {
-  options = csv.RecordOptions { allow_missing: ["label", "code"], trim_cells: true }
-  csv.decode<ListRow>(list, ',', options)
+  options = csv.Options {
+    header_rules: csv.HeaderRules { duplicate_names: :first },  // Ignored columns may share one.
+    max_row_bytes: Size.max_items(),
+  }
+
+  records = csv.RecordOptions { allow_missing: ["label", "code"], trim_cells: true }
+  csv.decode_with<ListRow>(list, options, records: records)
 }
 
 fn ListRow.device(self) -> DeviceId {
