@@ -87,3 +87,11 @@ test "each heading is read however it's written, and can't be there twice" (
       == "two columns have the heading {heading}"
   }
 }
+
+test "a list with ditto marks is refused, at the line of the first" {
+  list = each(
+    "account,zone,label\n1234,1,Hall smoke\n1234,2,\"\n1234,3,\"\n",
+    "account,zone,label,floor\n1234,1,Lobby,First\n1234,2,Stair,\"\n1234,3,Attic,\"\n",
+  )
+  expect problem_with(list) == "the row on line 3 has a line break inside a cell (a ditto mark?)"
+}
