@@ -95,3 +95,56 @@ test "a list with ditto marks is refused, at the line of the first" {
   )
   expect problem_with(list) == "the row on line 3 has a line break inside a cell (a ditto mark?)"
 }
+
+// Cells as they're written, and as they're read. Those with none run past the end of their line.
+const written_cells: List<(Text, Text?)> = [
+  ("Hall", "Hall"),
+  ("", ""),
+  (`""`, ""),
+  (`"Hall, east"`, "Hall, east"),
+  (`"6"" valve"`, `6" valve`),
+  (`""""`, `"`),
+  (`"`, none),
+  (`"Hall`, none),
+  ("\"Hall\nsmoke\"", none),
+  ("\"Hall\r\n\"", none),
+  ("\"\rHall\"", none),
+]
+
+type Column = Int where 0 <= it <= 4
+data Line { cell: u8, column: Column, follows_blank: Bool }
+
+test "every device line is listed, or else the first line that runs over is named" (
+  lines: List<Line>,
+) {
+  ending = each("\n", "\r\n")
+  var list = "label,floor,account,zone,code{ending}First,,1234,0,", line_number = 2
+  var labels: List<Text> = ["First"], first_broken: Int? = none
+  for at, line in lines.first_items(999) {  // Each needs a zone of its own.
+    (written, meant) = written_cells[Int(line.cell) % written_cells.size]
+    var cells: List<Text> = ["", "", "1234", "{at + 1}", ""]
+    if meant is some(label) {
+      cells[0] = written
+      cells[1] = written
+      labels.push(label)
+    } else {
+      cells[line.column] = written
+    }
+
+    endings = if line.follows_blank { 2 } else { 1 }
+    list += ending.repeat(endings) + cells.join(",")
+    line_number += endings
+    if meant is none and first_broken is none { first_broken = line_number }
+
+    if first_broken is some(number) {
+      expect "{problem_with(list + ending)} ".contains("on line {number} ")
+    } else {
+      expect parse(list + ending, fire).listed.values().map(listing => listing.label) == labels
+    }
+  }
+}
+
+test "a heading can't have a line break either" {
+  heading = each("\"code\n\"", "\"\n1234,2,\"")
+  expect problem_with("\naccount,zone,{heading}\n1234,1,\n").contains("on line 2 ")
+}
