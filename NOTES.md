@@ -60,6 +60,7 @@ The standard wasn't at hand, so the framing is written from memory and hasn't me
 - It won't start if the list is empty or has a device twice, a code is used twice, or the tolerance
   is under a second. Nor will it if a device's code is neither blank nor a given activation code,
   written as four digits. Spaces around the cell don't matter.
+- A line break in a cell is a CR or an LF, and a heading is a cell too.
 - Ignored columns may have the same heading, which is then named once for each.
 - A data folder holds 250,000 reports. After that, new ones get no reply and the results say FULL.
 - A bad frame leaves the connection open. It's closed after 8,208 bytes with no CR, 30 s spent on one

@@ -23,6 +23,9 @@ The headings `account`, `zone`, `label` and `code` are read in any case, with an
 them. If two columns have the same one of those, the receiver exits with 2. Any other column is ignored,
 and named on standard error at the start unless its heading is blank.
 
+No cell may have a line break, which is what two ditto marks (`"`) make of the lines between them. The
+receiver names the line where that row begins, and exits with 2.
+
 To try it with no panel, send three reports from another terminal, in bash, and read the results:
 
 ```sh

@@ -21,12 +21,18 @@ type AccountCell = Text where ids.is_hex(it, 3, 16), "must be 3 to 16 hexadecima
 data ListRow { account: AccountCell, zone: Zone, label: Text = "", code: Text = "" }
 ListRow is csv.Csv
 
-pub type BadList = empty | heading_twice(Text) | listed_twice(DeviceId) | bad_code(DeviceId)
+pub type BadList =
+  | empty
+  | line_break(line: Size)
+  | heading_twice(Text)
+  | listed_twice(DeviceId)
+  | bad_code(DeviceId)
 
 pub BadList is Shown {
   fn text(self) -> LogLine {
     match self {
       :empty => "it has no devices"
+      :line_break(line) => "the row on line {line} has a line break inside a cell (a ditto mark?)"
       :heading_twice(heading) => "two columns have the heading {heading}"
       :listed_twice(device) => "account {device.account} zone {device.zone} is listed twice"
       :bad_code(device) =>
@@ -37,6 +43,7 @@ pub BadList is Shown {
 
 // `list` is CSV with the columns account and zone, and perhaps label and code.
 pub fn parse(list: Str, pairs: Codes) -> Plan {
+  refuse_line_breaks(list)
   (respelled, ignored_columns) = read_headings(list)
   var listed = Map<DeviceId, Listing>()
   for row in parse_rows(respelled) {
@@ -47,6 +54,21 @@ pub fn parse(list: Str, pairs: Codes) -> Plan {
 
   if listed.is_empty() { fail BadList.empty }
   Plan { listed, codes: pairs, ignored_columns }
+}
+
+// A cell that runs past the end of its line would swallow the devices on the lines that it covers.
+fn refuse_line_breaks(list: Str) {
+  var rows = csv.reader(list, ',')
+  loop {
+    has_row = rows.next() catch e {
+      // A quote that's left open may only cause an error at the next quote, many lines on.
+      if e.line > rows.line { fail BadList.line_break(rows.line) }
+      fail e
+    }
+
+    if not has_row { return }
+    if rows.row.any(cell => cell.has('\n') or cell.has('\r')) { fail BadList.line_break(rows.line) }
+  }
 }
 
 // Returns the list with ListRow's headings spelled as its fields are, and the other headings.
