@@ -11,3 +11,8 @@ pub fn report(account: Str, sequence: Int, event: Str, time: Duration) -> intake
     intake.decide(frame.wrap(body).trim_suffix("\r"), now, policy) else panic("the frame is valid")
   accepted
 }
+
+// A frame without its CR. Unlike a reply's, its body needn't be UTF-8.
+pub fn chunk_of(body: [u8]) -> List<u8> {
+  concat(["\n{frame.checksum(body).hex(4)}{body.size.hex(4)}".upper_ascii(), body])
+}

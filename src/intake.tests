@@ -1,4 +1,5 @@
 import time
+import ./helpers { chunk_of }
 
 const noon: Moment = time.parse("2027-01-06T12:00:00Z") else panic("that's a time")
 const alarm = `"ADM-CID"0007L0#1234[#1234|1110 01 002]`
@@ -6,8 +7,8 @@ const ack = `"ACK"0007L0#1234[]`
 const duh = `"DUH"0007L0#1234[]`
 const nak = `"NAK"0000R0L0A0[]_12:00:00,01-06-2027`
 
-fn decide_at_noon(body: Str, allows_untimed: Bool = false) -> Decision {
-  decide(frame.wrap(body).trim_suffix("\r"), noon, Policy { tolerance: 40s, allows_untimed })
+fn decide_at_noon(body: [u8], allows_untimed: Bool = false) -> Decision {
+  decide(chunk_of(body), noon, Policy { tolerance: 40s, allows_untimed })
 }
 
 fn recorded(sent_at: Moment) -> Decision {
@@ -51,6 +52,23 @@ test "what's left out is answered with DUH" {
   expect decide_at_noon("{alarm}[Vclip]_12:00:00,01-06-2027") == :refuse(:extended_data, duh)
   expect decide_at_noon(alarm.replace("[#1234", "[#9999")) == :refuse(:bad_payload, duh)
   expect decide_at_noon(alarm.trim_suffix("]")) == :refuse(:bad_payload, duh)
+}
+
+test "extended data that isn't UTF-8 is answered with DUH" {
+  expect decide_at_noon(concat(["{alarm}[IEntr", [0xE9], "e]"])) == :refuse(:extended_data, duh)
+}
+
+test "a byte that isn't UTF-8 is taken as an é would be, wherever it is" {
+  start = each(alarm, "{alarm}[Vclip]", `"SIA-DCS"0007R1L0#1234[NFA002]`, `"NULL"0007L0#1234[]`)
+  body = "{start}_12:00:00,01-06-2027"
+  replaced = each(0, 1)
+  for at in 0..=body.size - replaced {
+    (front, back) = (body[..at], body[at + replaced..])
+    expected = decide_at_noon("{front}é{back}")
+    for byte in 0x80..=0xFF {
+      expect decide_at_noon(concat([front, [u8(byte)], back])) == expected
+    }
+  }
 }
 
 expect decide_at_noon("hello") == :refuse(:bad_header, none)
