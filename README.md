@@ -145,6 +145,7 @@ it again.
   hexadecimal digits, and the account is 3 to 16. The timestamp is in UTC.
 - The one payload format is ADM-CID (Contact ID), whose own `#account|` is optional. A code is the
   qualifier and event `QEEE`, `GG` is the partition and `ZZZ` the zone.
+- A byte that isn't UTF-8 is treated like any other character outside ASCII, such as `é`.
 
 | A frame with | Gets |
 |-|-|

@@ -63,7 +63,7 @@ pub fn decide(chunk: [u8], now: Moment, policy: Policy) -> Decision {
 
   // A report has its own frame's account, number, event and time, and is given that frame's ACK.
   claim if result is :record(report, ack) {
-    message.parse(frame.unwrap(chunk)) is some(sent)
+    message.parse(frame.unwrap(chunk).utf8_lossy()) is some(sent)
       and ack == sent.ack()
       and report.account == sent.account
       and report.sequence == sent.sequence
@@ -79,7 +79,7 @@ pub fn decide(chunk: [u8], now: Moment, policy: Policy) -> Decision {
 
   // A readable report that's intact is never refused outright, and if it's on time it's recorded.
   claim if frame.is_intact(chunk)
-      and message.parse(frame.unwrap(chunk)) is some(sent)
+      and message.parse(frame.unwrap(chunk).utf8_lossy()) is some(sent)
       and sent.format == "ADM-CID"
       and sent.content.cut(']') is (payload, some(stamp))
       and contact_id.parse(payload, sent.account) is some(event)
@@ -93,7 +93,8 @@ pub fn decide(chunk: [u8], now: Moment, policy: Policy) -> Decision {
   }
 
   body = frame.unwrap(chunk) catch damage { return :refuse(:damaged(damage), none) }
-  received = message.parse(body) else return :refuse(:bad_header, none)
+  text = body.utf8_lossy()  // A panel may write its own words in another encoding.
+  received = message.parse(text) else return :refuse(:bad_header, none)
   accept(received, now, policy) catch reason { :refuse(reason, reply_to(reason, received, now)) }
 }
 

@@ -14,9 +14,8 @@ pub data Message {
   content: Str,  // All that follows the `[`. If it's encrypted, the `]` is hidden too.
 }
 
-pub fn parse(body: [u8]) -> Message? {
-  text = try body.utf8()
-  (format, after_format) = (try text.strip_prefix(`"`)).cut('"')
+pub fn parse(body: Str) -> Message? {
+  (format, after_format) = (try body.strip_prefix(`"`)).cut('"')
   (header, content) = (try after_format).cut('[')
   (routing, account) = header.cut('#')
   if not is_receiver_and_line(try routing.slice(4, routing.size)) { return none }
