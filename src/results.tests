@@ -264,3 +264,8 @@ test "a wrong code doesn't pass a device, however the column's heading is writte
   row = copy format(evidence, walk).lines()[3]
   expect row.starts_with("unfinished") and row.ends_with("  expected 1110, sent 1115")
 }
+
+test "a restore that's stamped before its alarm doesn't clear it, and the row says why" {
+  expect standing_after([1110, 3110], step: -36s)
+    == "unfinished needs restore 1 x 3110 (its reports are stamped out of order)"
+}
