@@ -58,6 +58,15 @@ One and the same restore has to follow an activation by arrival, by timestamp an
 though each activation has such a restore.** Each restore is then tried only on the waiting activation
 that's numbered nearest before it, and is ignored if it's stamped earlier than that one.
 
+When a restore is owed, the note ends with the first of these hints that applies. **If any of them won't
+clear, retest the device,** since tripping it again leaves the earlier activation owed.
+
+| Hint | One of that row's reports |
+|-|-|
+| `(a report may be a resend)` | came too late to be told from a new event |
+| `(its reports are numbered out of order)` | is numbered before one that arrived earlier |
+| `(its reports are stamped out of order)` | is stamped before one that arrived earlier, as when a panel corrects its clock |
+
 For a real panel:
 - Listen on an address that it can reach, such as `:9000`. Unencrypted DC-09 has no sign-in, so
   anyone who can reach that port can forge a report. The results port is for this machine only.

@@ -194,6 +194,8 @@ fn what_is_missing(history: [Entry], pairs: Codes, expected: Code?) -> Text {
       " (a report may be a resend)"
     } else if not history.map(entry => entry.place).is_sorted() {
       " (its reports are numbered out of order)"
+    } else if not history.map(entry => entry.sent_at).is_sorted() {
+      " (its reports are stamped out of order)"
     } else {
       ""
     }

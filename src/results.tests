@@ -105,6 +105,7 @@ test "a device that has activated only with wrong codes is told which it sent la
   expect standing_after([1137, 3137, 115, 3115, 3110]) == "unfinished expected 1110, sent 0115"
   expect standing_after([115, 1137], step: -1s)
     == "unfinished expected 1110, sent 1137; needs restore 1 x 3137, 1 x 3115"
+      + " (its reports are stamped out of order)"
 }
 
 test "a device isn't told of a wrong code if it hasn't activated, or has sent its own" {
