@@ -5,6 +5,7 @@ import server/scenarios {
   set_disk_fault, start, stored_rows, wait, write_bytes,
 }
 import ./frame
+import ./helpers { chunk_of }
 import ./timestamp
 
 with scenarios
@@ -23,9 +24,9 @@ fn with_server(scenario: fn()) {
   )
 }
 
-// Sends text on the named connection, which stays open, and returns the reply, if any.
-fn send(connection: Str, text: Str) -> Text {
-  write_bytes(connection, text, 2s).bytes().utf8_lossy()
+// Sends bytes on the named connection, which stays open, and returns the reply, if any.
+fn send(connection: Str, bytes: [u8]) -> Text {
+  write_bytes(connection, bytes, 2s).bytes().utf8_lossy()
 }
 
 // The frame in which panel 1234 reports an event, such as "1110 01 001".
@@ -34,7 +35,9 @@ fn report(sequence: Int, event: Str, clock_error: Duration = 0s) -> Text {
   frame.wrap("\"ADM-CID\"{sequence.zero_pad(4)}L0#1234[#1234|{event}]{sent_at}")
 }
 
-fn ack(sequence: Int) -> Text { frame.wrap("\"ACK\"{sequence.zero_pad(4)}L0#1234[]") }
+fn ack(sequence: Int, account: Str = "1234") -> Text {
+  frame.wrap("\"ACK\"{sequence.zero_pad(4)}L0#{account}[]")
+}
 
 fn saved_count() -> Int { stored_rows("entries").size }
 
@@ -396,11 +399,11 @@ fn table_rows() -> List<Text> {
   })
 }
 
-// Panel 1234 sends a report that's stamped with this time on 6 January 2027, and gets its ACK.
-fn hear(zone: Int, code: Int, sequence: Int, time: Str) {
+// A panel sends a report that's stamped with this time on 6 January 2027, and gets its ACK.
+fn hear(zone: Int, code: Int, sequence: Int, time: Str, account: Str = "1234") {
   event = "{code} 01 {zone.zero_pad(3)}"
-  body = "\"ADM-CID\"{sequence.zero_pad(4)}L0#1234[#1234|{event}]_{time},01-06-2027"
-  expect send("panel", frame.wrap(body)) == ack(sequence)
+  body = "\"ADM-CID\"{sequence.zero_pad(4)}L0#{account}[#{account}|{event}]_{time},01-06-2027"
+  expect send("panel", frame.wrap(body)) == ack(sequence, account)
   close("panel")
 }
 
@@ -593,4 +596,171 @@ fn start_and_list_ignored(settings: Str) -> List<Text> {
   since = checkpoint()
   start(settings.words().map(word => copy word))
   since.log_lines().filter_map(line => copy line.strip_prefix("ignored a column of the list: "))
+}
+
+// After `repeat_walk_with_retests`, this leaves the data folder as the walk with codes does.
+fn repeat_walk_with_codes() {
+  hear(2, 1115, 12, "12:11:00")
+  hear(2, 3115, 13, "12:11:05")
+  hear(3, 3110, 14, "12:12:00")
+  expect ask("retest 1234 3 Moved") == "ok: attempt 2\n"
+  hear(3, 1115, 15, "12:13:00")
+  hear(3, 3115, 16, "12:13:05")
+  hear(4, 1115, 17, "12:14:00")
+  hear(4, 3115, 18, "12:14:05")
+  expect ask("retest 1234 4 Reprogrammed") == "ok: attempt 2\n"
+  hear(4, 1110, 19, "12:15:00")
+  hear(4, 3110, 20, "12:15:05")
+}
+
+const five_devices = """
+  account,zone,label
+  1234,1,"Lobby smoke, east"
+  1234,2,Pull station
+  1234,3,Attic heat
+  1234,4,Kitchen heat
+  5678,1,Garage smoke
+
+  """
+
+const all_passed = "5 of 5 passed, 0 unfinished, 0 silent, 1 unlisted"
+
+fn settings_for(list_name: Str) -> Text {
+  "{arguments.replace("list.csv", list_name)} --control-port 9002 --tolerance 1h --codes 1115:3115"
+}
+
+// Goes on from the walk with codes, on the list of five devices. `other_list` is in other.csv.
+fn with_five_devices(other_list: Str, scenario: fn()) {
+  files = [("list.csv", five_devices.bytes), ("other.csv", other_list.bytes)]
+  scenarios.run(main, settings: settings_for("list.csv").words().list(), files: files, () => {
+    move_clock(Moment.from_seconds(1_799_237_400) - Clock.now())  // 12:10:00 on that day
+    repeat_walk_with_retests()
+    repeat_walk_with_codes()
+    start([])
+    hear(1, 3110, 50, "12:16:00", account: "5678")
+    hear(1, 1110, 2, "12:16:05", account: "5678")
+    hear(1, 3110, 1, "12:16:10", account: "5678")
+    scenario()
+  })
+}
+
+fn finish_garage_smoke() {
+  hear(1, 3110, 3, "12:16:15", account: "5678")
+  expect summary() == all_passed
+  hear(1, 1110, 4, "12:17:00", account: "5678")
+  hear(1, 1110, 6, "12:17:05", account: "5678")
+  hear(1, 3110, 7, "12:17:10", account: "5678")
+  hear(1, 3110, 5, "12:17:15", account: "5678")
+}
+
+test "a device is unfinished until each alarm has a restore that follows it in all three ways" {
+  with_five_devices("", () => {
+    expect summary() == "4 of 5 passed, 1 unfinished, 0 silent, 1 unlisted"
+    expect table_rows()[0]
+      .ends_with("|needs restore 1 x 3110 (its reports are numbered out of order)")
+    expect ask("record").contains(
+      "\n5678,001,Garage smoke,1,unfinished,1,2,2027-01-06T12:16:05Z,2027-01-06T12:16:10Z,,\n"
+    )
+
+    finish_garage_smoke()
+    expect table_rows()[5] == "passed|5678|001|Garage smoke|3|5|2027-01-06T12:17:15Z"
+  })
+}
+
+// The five devices, with a fourth column that has 1115 for the last.
+fn with_fourth_column(header: Str) -> Text {
+  "{header}\n{five_devices.lines()[1..].join(",\n")},1115\n"
+}
+
+test "a walk is judged by its code column, however the headings are written" {
+  header =
+    each("account,zone,label,Code", "Account,ZONE,Label,CODE", "account,zone,label,code\u{a0}")
+  with_five_devices(with_fourth_column(header), () => {
+    finish_garage_smoke()
+    others = copy table_rows()[..5]
+    expect start_and_list_ignored(settings_for("other.csv")) == []
+    expect table_rows()[0]
+      == "unfinished|5678|001|Garage smoke|3|5|2027-01-06T12:17:15Z|expected 1115, sent 1110"
+    expect table_rows()[1..] == others
+  })
+}
+
+test "codes under any other heading are ignored, and the inspector is told" {
+  with_five_devices(with_fourth_column("account,zone,label,event code"), () => {
+    finish_garage_smoke()
+    expect start_and_list_ignored(settings_for("other.csv")) == [`"event code"`]
+    expect summary() == all_passed
+  })
+}
+
+test "it won't start with a heading twice, or with ditto marks" {
+  (mistaken, complaint) = each<(Text, Text)>(
+    ("account,zone,code,Code\n5678,1,,1115\n", "two columns have the heading code"),
+    (five_devices.replace("Pull station", `"`).replace("Attic heat", `"`), "line 3 "),
+    (
+      "account,zone,label,floor\n1234,1,Lobby smoke,First\n"
+        + "1234,2,Pull station,\"\n1234,3,Attic heat,\"\n",
+      "line 3 ",
+    ),
+  )
+  with_five_devices(mistaken, () => {
+    send_sigterm()
+    refused = run_command(settings_for("other.csv"))
+    expect refused.exit_code == 2 and refused.stderr.contains(complaint)
+  })
+}
+
+test "it starts with CRLF, a quoted comma and a doubled quote in the list" {
+  quoted = five_devices.replace("Pull station", `"Riser, 6"" valve"`).replace("\n", "\r\n")
+  with_five_devices(quoted, () => {
+    finish_garage_smoke()
+    expect start_and_list_ignored(settings_for("other.csv")) == []
+    expect row_of(2).contains(`|Riser, 6" valve|`) and summary() == all_passed
+  })
+}
+
+test "a frame with a byte that isn't UTF-8 is answered and logged by where that byte is" {
+  duh = frame.wrap(`"DUH"0021L0#1234[]`)
+  with_five_devices("", () => {
+    finish_garage_smoke()
+    before = read_results()
+    expect send_latin1(
+      `"ADM-CID"0021L0#1234[1110 01 001][IEntrée]_12:18:00,01-06-2027`,
+      "it has extended data",
+    ) == duh
+    expect send_latin1(
+      `"SIA-DCS"0021L0#1234[Nri1/FA001^Entrée^]_12:18:00,01-06-2027`,
+      "it isn't unencrypted ADM-CID",
+    ) == duh
+    expect send_latin1(`"ADM-CID"0021L0#1234[1110 01 00é]_12:18:00,01-06-2027`, "its payload")
+      == duh
+    expect send_latin1(`"ADM-CID"0021L0#1234[1110 01 001]_12:18:00,01-06-202é`, "its timestamp")
+      .contains(`"NAK"0000R0L0A0[]_`)
+    expect send_latin1(`"ADM-CID"0021L0#123é[1110 01 001]_12:18:00,01-06-2027`, "its header") == ""
+    expect read_results() == before
+  })
+}
+
+// Sends a body in Latin-1, expects it to be refused for this reason, and returns the reply.
+fn send_latin1(body: Str, reason: Str) -> Text {
+  since = checkpoint()
+  reply = send("panel", chunk_of(body.char_list().map(char => u8(Int(char)))) + ['\r'])
+  expect since.was_logged("refused a frame: {reason}")
+  reply
+}
+
+test "a device that a corrected clock holds back says so, and passes after a retest" {
+  with_five_devices("", () => {
+    finish_garage_smoke()
+    hear(4, 1110, 21, "12:20:39")
+    hear(4, 3110, 22, "12:20:03")
+    expect row_of(4)
+      == "unfinished|1234|004|Kitchen heat|2|2|2027-01-06T12:20:03Z|"
+        + "attempt 2; needs restore 1 x 3110 (its reports are stamped out of order)"
+
+    expect ask("retest 1234 4 Clock corrected") == "ok: attempt 3\n"
+    hear(4, 1110, 23, "12:20:10")
+    hear(4, 3110, 24, "12:20:15")
+    expect summary() == all_passed
+  })
 }
