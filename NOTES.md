@@ -3,10 +3,6 @@
 ## Open questions
 The standard wasn't at hand, so the framing is written from memory and hasn't met a real panel.
 
-- **Does a wrong code still need its own restore?** Having sent one "doesn't in itself hold a device
-  back", but rule 1 covers every activation, so we take it that it does. If the panel is reprogrammed
-  before it sends that restore, the device needs a retest.
-
 ## Rules that must always hold
 1. A device never passes unless it has activated in its current attempt, and each activation in that
    attempt has a restore of its own that follows it by arrival, timestamp and number, all at once.
@@ -21,6 +17,9 @@ The standard wasn't at hand, so the framing is written from memory and hasn't me
 8. No command loses a report, alters an earlier attempt, affects another device or makes a device pass.
 9. A command that was answered `ok` survives a crash, and one that was refused changes nothing.
 10. A device with a code never passes on other codes alone. One with no code can pass on any given code.
+11. If the receiver starts, every device line in the list has a row, and no headed column is ignored
+    without the inspector's being told.
+12. A data folder from an earlier version still opens, with all its reports and attempts.
 
 ## Other rules
 - An activation's own restore is a later report from the same account and zone, with the restore code
@@ -51,7 +50,7 @@ The standard wasn't at hand, so the framing is written from memory and hasn't me
 - A device that has passed goes back to unfinished if it activates again.
 - A device with a code needs an activation with that code that isn't marked as a possible resend. If all
   that have its code are marked, it `needs a new activation`, whatever other codes it has sent.
-- A wrong code that has been restored doesn't hold a device back, or take away its pass.
+- A wrong code needs its own restore. After that it doesn't hold a device back, or take away its pass.
 - `expected 1110, sent 1115` takes in marked activations too. It names the last to arrive, and goes as
   soon as the attempt has one with the device's code.
 - The partition plays no part in identifying a device.

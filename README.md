@@ -214,8 +214,9 @@ number to a different event,** as it may after a restart. Then a resend can coun
 new report that matches an old one can be dropped as a repeat. NOTES.md has those cases.
 
 The rest is only tested:
-- The table's summary line, and all of the CSV record, including its statuses.
-- Reading the list and the options, and passing those and the clock to the proved code.
+- The table's summary line and its hints, and all of the CSV record, including its statuses.
+- Reading the list, including that no device line is dropped and that ignored columns are named.
+- Reading the options, and passing those, the list and the clock to the proved code.
 - Splitting what a panel sends into frames, and serving several connections at once.
 - That acknowledged reports and commands survive crashes and power failures.
 
