@@ -117,14 +117,14 @@ fn count_unrestored(entries: [Entry], pair: CodePair) -> Size {
   var waiting: Waiting = sorted.SortedMap.new()
   spec var given = SpecMap<Int, Int>()
   spec is_solvable = has_own_restores(entries, pair) and is_orderly(entries)
-  proof can_finish_at_first(entries, pair)
   for at, entry in entries {
     invariant waiting.is_valid() and is_waiting(entries, pair, by_number, at, given, waiting)
     invariant is_paired_so_far(entries, pair, at, given)
+
+    // No choice so far has ruled out a complete pairing.
     invariant if is_solvable { can_finish(entries, pair, at, given) }
 
     key = (entry.rank(by_number), at)
-    spec earlier = given
     if entry.code == pair.restore
         and nearest_before(waiting, key) is some(nearest)
         and entries[nearest.1].sent_at <= entry.sent_at
@@ -146,11 +146,8 @@ fn count_unrestored(entries: [Entry], pair: CodePair) -> Size {
     if entry.code == pair.activation { _ = waiting.put(key, ()) }
   }
 
-  proof waiting.size_counts_entries()
-  prove if waiting.size == 0 { is_pairing(entries, pair, given) }
   prove if waiting.size > 0 { not can_finish(entries, pair, entries.size, given) } by {
     left = waiting.entries()[0].key
-    prove waiting.has(left)
     prove entries[left.1].code == pair.activation and not given.has(left.1)
   }
 

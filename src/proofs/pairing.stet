@@ -75,16 +75,6 @@ proof fn finish_with(
   claim can_finish(entries, pair, at, given)
 }
 
-proof fn can_finish_at_first(entries: [Entry], pair: CodePair) {
-  claim if has_own_restores(entries, pair) { can_finish(entries, pair, 0, SpecMap<Int, Int>()) }
-
-  prove every own: SpecMap<Int, Int> {
-    if is_pairing(entries, pair, own) { can_finish(entries, pair, 0, SpecMap<Int, Int>()) }
-  } by {
-    finish_with(entries, pair, 0, SpecMap<Int, Int>(), own)
-  }
-}
-
 // Whether the report at `at` could be given to this activation, which still needs one.
 spec fn could_take(
   entries: [Entry],
@@ -102,12 +92,6 @@ proof fn spare_is_not_needed(entries: [Entry], pair: CodePair, at: Int, given: S
   require can_finish(entries, pair, at, given)
   require every alarm in 0..at { not could_take(entries, pair, at, given, alarm) }
   claim can_finish(entries, pair, at + 1, given)
-
-  prove every rest: SpecMap<Int, Int> {
-    if finishes(entries, pair, at, given, rest) { can_finish(entries, pair, at + 1, given) }
-  } by {
-    finish_with(entries, pair, at + 1, given, rest)
-  }
 }
 
 // If some other activation was to have this restore, it can have the one meant for `nearest`.
@@ -149,11 +133,11 @@ proof fn sure_alarm_has_sure_restore(history: [Entry], sure: [Entry], pair: Code
   require 0 <= at < history.size, history[at].code == pair.activation, not history[at].may_be_resend
   claim any later in history[at..] { later.code == pair.restore and not later.may_be_resend }
 
-  // The sure reports from the alarm on are a tail of `sure` with an activation, so it has a
-  // restore.
   earlier = history[..at].filter(entry => not entry.may_be_resend)
   rest = history[at..].filter(entry => not entry.may_be_resend)
+
+  // The sure reports from the alarm on are a tail of `sure` with an activation, so it has a
+  // restore.
   prove sure[earlier.size..] == rest
-  prove sure[earlier.size] == history[at]
   prove any later in rest { later.code == pair.restore }
 }
