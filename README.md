@@ -146,6 +146,9 @@ it again.
 
 ## What it assumes of the protocol
 
+The standard wasn't at hand, so the framing was written from memory, and hasn't been tried against a
+real panel. The receiver expects each frame to look like this:
+
     <LF><CRC><0LLL>"ADM-CID"<seq>[R<receiver>]L<line>#<account>[#<account>|QEEE GG ZZZ]_HH:MM:SS,MM-DD-YYYY<CR>
 
 - The checksum is CRC-16/ARC. It and the length are four hexadecimal digits each, and cover all from
@@ -165,7 +168,7 @@ it again.
 | encryption, extended data, another format, or a payload that's unreadable or names another account | `"DUH"` |
 | a bad length, checksum or header | no reply |
 
-NOTES.md has the open questions, and the rule that tells a repeat from a new event.
+NOTES.md has the rule that tells a repeat from a new event.
 
 ## What's proved, and what's tested
 
@@ -220,5 +223,4 @@ The rest is only tested:
 - Splitting what a panel sends into frames, and serving several connections at once.
 - That acknowledged reports and commands survive crashes and power failures.
 
-test/walk.py fills the built program to its limit of 250,000 reports. The receiver hasn't been tried
-against a real panel.
+test/walk.py fills the built program to its limit of 250,000 reports.
