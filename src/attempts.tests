@@ -1,23 +1,14 @@
 import ./codes { CodePair }
-import ./helpers { report }
+import ./helpers { fire, pull_station, tamper, zone_1_sends }
 import ./plan { Plan }
 import ./results
 import ./state { State }
 
 // Zones 1 and 2 of panel 1234 are listed.
-fn walk(pair: CodePair = CodePair { activation: 1110, restore: 3110 }) -> Plan {
-  plan.parse("account,zone\n1234,1\n1234,2\n", [pair])
-}
+fn walk(pair: CodePair = fire) -> Plan { plan.parse("account,zone\n1234,1\n1234,2\n", [pair]) }
 
 fn order(action: Action, zone: Int = 1, reason: Str = "Why") -> Order {
   Order { action, device: DeviceId { account: "1234", zone }, reason }
-}
-
-// Zone 1 sends these sequence numbers and codes.
-fn hear(edit evidence: State, sent: [(Int, Int)], time: Duration = 0s) {
-  for (sequence, code) in sent {
-    _ = evidence.record(report("1234", sequence, "{code} 01 001", time))
-  }
 }
 
 // Zone 1's status, activations, restores and note.
@@ -29,72 +20,69 @@ fn row(evidence: State, listed: Plan) -> Text {
 
 test "a retest leaves behind what was owed, and what was earned" {
   var evidence = State.new()
-  hear(edit evidence, [(1, 1110), (2, each(1110, 3110))])
+  zone_1_sends(edit evidence, [(1, 1110), (2, each(1110, 3110))])
   expect evidence.carry_out(order(:retest), walk()) == :began(2)
   expect row(evidence, walk()) == "silent 0 0 attempt 2"
 
-  hear(edit evidence, [(3, 3110)])
+  zone_1_sends(edit evidence, [(3, 3110)])
   expect row(evidence, walk()) == "unfinished 0 1 attempt 2; restored, but never activated"
-  hear(edit evidence, [(4, 1110), (5, 3110)])
+  zone_1_sends(edit evidence, [(4, 1110), (5, 3110)])
   expect row(evidence, walk()) == "passed 1 2 attempt 2"
 }
 
 test "resends from before a retest don't pass the device" {
   var evidence = State.new()
-  hear(edit evidence, [(1, 1110), (2, 3110)])
+  zone_1_sends(edit evidence, [(1, 1110), (2, 3110)])
   expect evidence.carry_out(order(:retest), walk()) == :began(2)
-  hear(edit evidence, [(1, 1110), (2, 3110)], each(0s, 5m))
+  zone_1_sends(edit evidence, [(1, 1110), (2, 3110)], each(0s, 5m))
   expect row(evidence, walk()) == "silent 0 0 attempt 2"
 
-  hear(edit evidence, [(1, 1110)], 1h)
+  zone_1_sends(edit evidence, [(1, 1110)], 1h)
   expect row(evidence, walk())
     == "unfinished 1 0 attempt 2; needs restore 1 x 3110 (a report may be a resend)"
-  hear(edit evidence, [(each(2, 3), 3110)], 1h)
+  zone_1_sends(edit evidence, [(each(2, 3), 3110)], 1h)
   expect row(evidence, walk()) == "unfinished 1 1 attempt 2; needs a new activation"
 }
 
 test "two restores that each come too early in one way don't clear an alarm between them" {
   var evidence = State.new(), attempt = ""
   if each(false, true) {
-    hear(edit evidence, [(49, 1110)])
+    zone_1_sends(edit evidence, [(49, 1110)])
     expect evidence.carry_out(order(:retest), walk()) == :began(2)
     attempt = "attempt 2; "
   }
 
-  for at, sent in [(50, 3110), (2, 1110), (1, 3110)] { hear(edit evidence, [sent], 5s * at) }
+  zone_1_sends(edit evidence, [(50, 3110), (2, 1110), (1, 3110)], step: 5s)
   expect row(evidence, walk())
     == "unfinished 1 2 {attempt}needs restore 1 x 3110 (its reports are numbered out of order)"
 
-  hear(edit evidence, [(3, 3110)], 15s)
+  zone_1_sends(edit evidence, [(3, 3110)], 15s)
   expect row(evidence, walk()).starts_with("passed 1 3")
 }
 
 // Zone 1 should send 1110, and 1115 is given too.
 fn walk_with_code() -> Plan {
-  plan.parse(
-    "account,zone,code\n1234,1,1110\n",
-    walk().codes + [CodePair { activation: 1115, restore: 3115 }],
-  )
+  plan.parse("account,zone,code\n1234,1,1110\n", [fire, pull_station])
 }
 
 test "after a retest, a new wrong code and a resend of the right one don't add up to a pass" {
   var evidence = State.new()
-  hear(edit evidence, [(1, 1110), (2, 3110)])
+  zone_1_sends(edit evidence, [(1, 1110), (2, 3110)])
   expect evidence.carry_out(order(:retest), walk_with_code()) == :began(2)
-  hear(edit evidence, [(3, 1115), (4, 3115)])
+  zone_1_sends(edit evidence, [(3, 1115), (4, 3115)])
   expect row(evidence, walk_with_code()) == "unfinished 1 1 attempt 2; expected 1110, sent 1115"
 
-  hear(edit evidence, [(1, 1110), (2, 3110)], 1h)
+  zone_1_sends(edit evidence, [(1, 1110), (2, 3110)], 1h)
   expect row(evidence, walk_with_code()) == "unfinished 2 2 attempt 2; needs a new activation"
-  hear(edit evidence, [(5, 1110), (6, 3110)], 1h)
+  zone_1_sends(edit evidence, [(5, 1110), (6, 3110)], 1h)
   expect row(evidence, walk_with_code()) == "passed 3 3 attempt 2"
 }
 
 test "a wrong code that may be a resend is named, before the rest of the note" {
   var evidence = State.new()
-  hear(edit evidence, [(1, 1115), (2, 3115)])
+  zone_1_sends(edit evidence, [(1, 1115), (2, 3115)])
   expect evidence.carry_out(order(:retest), walk_with_code()) == :began(2)
-  hear(edit evidence, [(1, 1115), (2, 3115)], 1h)
+  zone_1_sends(edit evidence, [(1, 1115), (2, 3115)], 1h)
   expect row(evidence, walk_with_code())
     == "unfinished 1 1 attempt 2; expected 1110, sent 1115; needs a new activation"
 }
@@ -102,37 +90,37 @@ test "a wrong code that may be a resend is named, before the rest of the note" {
 test "a retest gets the first refusal that applies, up to attempt 99" {
   var evidence = State.new()
   for attempt in 1..99 {
-    hear(edit evidence, [(attempt, 1110)])
+    zone_1_sends(edit evidence, [(attempt, 1110)])
     expect evidence.carry_out(order(:retest), walk(), limit: 99) == :began(attempt + 1)
   }
 
-  hear(edit evidence, [(99, 1602)])
+  zone_1_sends(edit evidence, [(99, 1602)])
   expect evidence.carry_out(order(:retest, zone: 3), walk(), limit: 99) == :refused(:not_listed)
   expect evidence.carry_out(order(:retest), walk(), limit: 99) == :refused(:full)
   expect evidence.carry_out(order(:retest), walk()) == :refused(:nothing_to_retest)
-  hear(edit evidence, [(100, 1110), (101, 3110)])
+  zone_1_sends(edit evidence, [(100, 1110), (101, 3110)])
   expect evidence.carry_out(order(:retest), walk()) == :refused(:too_many_attempts)
   expect row(evidence, walk()) == "passed 1 1 attempt 99"
 }
 
 test "a device that's dropped from the list has all its reports in one attempt" {
   var evidence = State.new()
-  hear(edit evidence, [(1, 1110)])
+  zone_1_sends(edit evidence, [(1, 1110)])
   expect evidence.carry_out(order(:retest), walk()) == :began(2)
-  without = plan.parse("account,zone\n1234,2\n", walk().codes)
+  without = plan.parse("account,zone\n1234,2\n", [fire])
   expect row(evidence, without) == "unlisted 1 0 needs restore 1 x 3110"
 }
 
 test "a skip lasts only while its attempt has none of the given codes" {
   var evidence = State.new()
   expect evidence.carry_out(order(:skip, reason: "Locked"), walk()) == :skipped
-  hear(edit evidence, [(1, 1602)])
+  zone_1_sends(edit evidence, [(1, 1602)])
   expect row(evidence, walk()) == "skipped 0 0 Locked"
   expect evidence.carry_out(order(:retest), walk()) == :refused(:nothing_to_retest)
 
-  hear(edit evidence, [(2, 3110)])
+  zone_1_sends(edit evidence, [(2, 3110)])
   expect row(evidence, walk()) == "unfinished 0 1 restored, but never activated"
-  expect row(evidence, walk(CodePair { activation: 1137, restore: 3137 })) == "skipped 0 0 Locked"
+  expect row(evidence, walk(tamper)) == "skipped 0 0 Locked"
 
   expect evidence.carry_out(order(:retest), walk()) == :began(2)
   expect row(evidence, walk()) == "silent 0 0 attempt 2"
@@ -142,7 +130,7 @@ test "a skip lasts only while its attempt has none of the given codes" {
 
 test "a skip gets the first refusal that applies" {
   var evidence = State.new()
-  hear(edit evidence, [(1, 1110), (2, each(1110, 3110))])
+  zone_1_sends(edit evidence, [(1, 1110), (2, each(1110, 3110))])
   expect evidence.carry_out(order(:skip, zone: 3), walk(), limit: 2) == :refused(:not_listed)
   expect evidence.carry_out(order(:skip), walk(), limit: 2) == :refused(:full)
   expect evidence.carry_out(order(:skip), walk(), limit: 3) == :refused(:not_silent)
@@ -160,10 +148,10 @@ test "however late its resends are, a device passes only if it's tripped and res
         if step is :trip { trips += 1 }
         open = if step is :trip { open + 1 } else { max(open - 1, 0) }
         sent.push((at, if step is :trip { 1110 } else { 3110 }))
-        hear(edit evidence, sent.last_items(1), now)
+        zone_1_sends(edit evidence, sent.last_items(1), now)
       }
       :resend(which) => if sent.size > 0 {
-        hear(edit evidence, [sent[Int(which) % sent.size]], now)
+        zone_1_sends(edit evidence, [sent[Int(which) % sent.size]], now)
       }
       :pause => now += 10m
       :retest => if evidence.carry_out(order(:retest), walk()) is :began(_) {
@@ -175,6 +163,6 @@ test "however late its resends are, a device passes only if it's tripped and res
     expect (trips > 0 and open == 0) or not row(evidence, walk()).starts_with("passed")
   }
 
-  hear(edit evidence, sent, now + 10m)
+  zone_1_sends(edit evidence, sent, now + 10m)
   expect (trips > 0 and open == 0) or not row(evidence, walk()).starts_with("passed")
 }

@@ -1,4 +1,4 @@
-import ./codes { CodePair }
+import ./helpers { fire }
 import ./ids { DeviceId }
 
 fn order_in(line: [u8]) -> Order? {
@@ -41,18 +41,12 @@ test "a reason can't be blank, or have a control character or bytes that aren't 
 test "an account and a zone are read as in the list" {
   account = each("1234", "01234", "abc", "12", "12G4", "0123456789abcdef", "0123456789abcdef0")
   zone = each("0", "999", "1000", "0001", "+1", "-1", "1.0", "1.5", "x", "1,2")
-  listed: DeviceId? = plan.parse("account,zone\n{account},{zone}\n", [
-    CodePair { activation: 1, restore: 2 },
-  ]).listed
-      .keys()
-      .first() catch _ {
-    none
-  }
-
+  list = "account,zone\n{account},{zone}\n"
+  listed: DeviceId? = plan.parse(list, [fire]).listed.keys().first() catch _ { none }
   expect order_in("skip {account} {zone} x")?.device == listed
 }
 
-test "the answers at the limits have the ticket's words" {
+test "the answers at the limits are worded as README.md gives them" {
   expect format_answer(:began(99)) == "ok: attempt 99\n"
   expect format_answer(:refused(:too_many_attempts)) == "error: too many attempts\n"
   expect format_answer(:refused(:full)) == "error: full\n"

@@ -400,7 +400,7 @@ fn table_rows() -> List<Text> {
 }
 
 // A panel sends a report that's stamped with this time on 6 January 2027, and gets its ACK.
-fn hear(zone: Int, code: Int, sequence: Int, time: Str, account: Str = "1234") {
+fn zone_sends(zone: Int, code: Int, sequence: Int, time: Str, account: Str = "1234") {
   event = "{code} 01 {zone.zero_pad(3)}"
   body = "\"ADM-CID\"{sequence.zero_pad(4)}L0#{account}[#{account}|{event}]_{time},01-06-2027"
   expect send("panel", frame.wrap(body)) == ack(sequence, account)
@@ -415,34 +415,34 @@ test "a walk with retests and a skip gives its record, and outlasts a crash and 
   scenarios.run(main, settings: settings.words().list(), files: files, () => {
     move_clock(Moment.from_seconds(1_799_237_400) - Clock.now())  // 12:10:00 on that day
 
-    hear(2, 1110, 1, "12:00:00")
-    hear(2, 1110, 2, "12:00:05")
-    hear(2, 3110, 3, "12:00:10")
+    zone_sends(2, 1110, 1, "12:00:00")
+    zone_sends(2, 1110, 2, "12:00:05")
+    zone_sends(2, 3110, 3, "12:00:10")
     expect table_rows()[0].starts_with("unfinished|1234|002|")
     expect ask("retest 1234 2 Pulled twice") == "ok: attempt 2\n"
     expect table_rows()[1] == "silent|1234|002|Pull station|0|0|-|attempt 2"
     expect ask("retest 1234 2 Pulled twice") == "error: nothing to retest\n"
 
-    hear(2, 1110, 2, "12:00:05")
-    hear(2, 3110, 3, "12:00:10")
+    zone_sends(2, 1110, 2, "12:00:05")
+    zone_sends(2, 3110, 3, "12:00:10")
     expect table_rows()[1] == "silent|1234|002|Pull station|0|0|-|attempt 2"
-    hear(2, 1110, 4, "12:01:00")
-    hear(2, 3110, 5, "12:01:05")
+    zone_sends(2, 1110, 4, "12:01:00")
+    zone_sends(2, 3110, 5, "12:01:05")
     pull_station = "passed|1234|002|Pull station|1|1|2027-01-06T12:01:05Z|attempt 2"
     expect table_rows()[2] == pull_station
 
-    hear(1, 1110, 6, "12:02:00")
-    hear(1, 3110, 7, "12:02:05")
+    zone_sends(1, 1110, 6, "12:02:00")
+    zone_sends(1, 3110, 7, "12:02:05")
     expect table_rows()[1].starts_with("passed|1234|001|")
-    hear(44, 1110, 8, "12:02:10")
+    zone_sends(44, 1110, 8, "12:02:10")
     expect ask(`retest 1234 001 New head, type "B"`) == "ok: attempt 2\n"
-    hear(1, 1110, 6, "12:08:00")
-    hear(1, 3110, 7, "12:08:05")
+    zone_sends(1, 1110, 6, "12:08:00")
+    zone_sends(1, 3110, 7, "12:08:05")
     lobby = "1234|001|Lobby smoke, east"
     expect table_rows()[0]
       == "unfinished|{lobby}|1|1|2027-01-06T12:08:05Z|attempt 2; needs a new activation"
-    hear(1, 1110, 9, "12:09:00")
-    hear(1, 3110, 10, "12:09:05")
+    zone_sends(1, 1110, 9, "12:09:00")
+    zone_sends(1, 3110, 10, "12:09:05")
     expect table_rows()[2] == "passed|{lobby}|2|2|2027-01-06T12:09:05Z|attempt 2"
 
     expect ask("skip 1234 3 No ladder") == "ok: skipped\n"
@@ -474,7 +474,7 @@ test "a walk with retests and a skip gives its record, and outlasts a crash and 
 
       """
 
-    hear(3, 1110, 11, "12:10:00")
+    zone_sends(3, 1110, 11, "12:10:00")
     expect table_rows()[0]
       == "unfinished|1234|003|Attic heat|1|0|2027-01-06T12:10:00Z|needs restore 1 x 3110"
     expect summary() == "2 of 3 passed, 1 unfinished, 0 silent, 1 unlisted"
@@ -490,22 +490,22 @@ test "a walk with retests and a skip gives its record, and outlasts a crash and 
 
 // This leaves the data folder as the test above does.
 fn repeat_walk_with_retests() {
-  hear(2, 1110, 1, "12:00:00")
-  hear(2, 1110, 2, "12:00:05")
-  hear(2, 3110, 3, "12:00:10")
+  zone_sends(2, 1110, 1, "12:00:00")
+  zone_sends(2, 1110, 2, "12:00:05")
+  zone_sends(2, 3110, 3, "12:00:10")
   expect ask("retest 1234 2 Pulled twice") == "ok: attempt 2\n"
-  hear(2, 1110, 4, "12:01:00")
-  hear(2, 3110, 5, "12:01:05")
-  hear(1, 1110, 6, "12:02:00")
-  hear(1, 3110, 7, "12:02:05")
-  hear(44, 1110, 8, "12:02:10")
+  zone_sends(2, 1110, 4, "12:01:00")
+  zone_sends(2, 3110, 5, "12:01:05")
+  zone_sends(1, 1110, 6, "12:02:00")
+  zone_sends(1, 3110, 7, "12:02:05")
+  zone_sends(44, 1110, 8, "12:02:10")
   expect ask(`retest 1234 001 New head, type "B"`) == "ok: attempt 2\n"
-  hear(1, 1110, 6, "12:08:00")
-  hear(1, 3110, 7, "12:08:05")
-  hear(1, 1110, 9, "12:09:00")
-  hear(1, 3110, 10, "12:09:05")
+  zone_sends(1, 1110, 6, "12:08:00")
+  zone_sends(1, 3110, 7, "12:08:05")
+  zone_sends(1, 1110, 9, "12:09:00")
+  zone_sends(1, 3110, 10, "12:09:05")
   expect ask("skip 1234 3 Room locked") == "ok: skipped\n"
-  hear(3, 1110, 11, "12:10:00")
+  zone_sends(3, 1110, 11, "12:10:00")
 }
 
 fn row_of(zone: Int) -> Text {
@@ -540,27 +540,27 @@ test "a walk goes on with a code for each device, and is judged by the list at e
       "passed|1234|001|Lobby smoke, east|2|2|2027-01-06T12:09:05Z|attempt 2",
     ]
 
-    hear(2, 1115, 12, "12:11:00")
+    zone_sends(2, 1115, 12, "12:11:00")
     expect row_of(2).ends_with("|attempt 2; needs restore 1 x 3115")
-    hear(2, 3115, 13, "12:11:05")
+    zone_sends(2, 3115, 13, "12:11:05")
     expect row_of(2) == "passed|1234|002|Pull station|2|2|2027-01-06T12:11:05Z|attempt 2"
 
-    hear(3, 3110, 14, "12:12:00")
+    zone_sends(3, 3110, 14, "12:12:00")
     expect row_of(3).starts_with("passed")
     expect ask("retest 1234 3 Moved") == "ok: attempt 2\n"
-    hear(3, 1115, 15, "12:13:00")
-    hear(3, 3115, 16, "12:13:05")
+    zone_sends(3, 1115, 15, "12:13:00")
+    zone_sends(3, 3115, 16, "12:13:05")
     expect row_of(3).starts_with("passed")
 
-    hear(4, 1115, 17, "12:14:00")
-    hear(4, 3115, 18, "12:14:05")
+    zone_sends(4, 1115, 17, "12:14:00")
+    zone_sends(4, 3115, 18, "12:14:05")
     expect row_of(4)
       == "unfinished|1234|004|Kitchen heat|1|1|2027-01-06T12:14:05Z|expected 1110, sent 1115"
     expect ask("skip 1234 4 Wrong type") == "error: not silent\n"
 
     expect ask("retest 1234 4 Reprogrammed") == "ok: attempt 2\n"
-    hear(4, 1110, 19, "12:15:00")
-    hear(4, 3110, 20, "12:15:05")
+    zone_sends(4, 1110, 19, "12:15:00")
+    zone_sends(4, 3110, 20, "12:15:05")
     expect row_of(4).starts_with("passed")
     expect ask("record").lines().filter(line => line.starts_with("1234,004,")).join("\n") == """
       1234,004,Kitchen heat,1,unfinished,1,1,2027-01-06T12:14:00Z,2027-01-06T12:14:05Z,,
@@ -600,17 +600,17 @@ fn start_and_list_ignored(settings: Str) -> List<Text> {
 
 // After `repeat_walk_with_retests`, this leaves the data folder as the walk with codes does.
 fn repeat_walk_with_codes() {
-  hear(2, 1115, 12, "12:11:00")
-  hear(2, 3115, 13, "12:11:05")
-  hear(3, 3110, 14, "12:12:00")
+  zone_sends(2, 1115, 12, "12:11:00")
+  zone_sends(2, 3115, 13, "12:11:05")
+  zone_sends(3, 3110, 14, "12:12:00")
   expect ask("retest 1234 3 Moved") == "ok: attempt 2\n"
-  hear(3, 1115, 15, "12:13:00")
-  hear(3, 3115, 16, "12:13:05")
-  hear(4, 1115, 17, "12:14:00")
-  hear(4, 3115, 18, "12:14:05")
+  zone_sends(3, 1115, 15, "12:13:00")
+  zone_sends(3, 3115, 16, "12:13:05")
+  zone_sends(4, 1115, 17, "12:14:00")
+  zone_sends(4, 3115, 18, "12:14:05")
   expect ask("retest 1234 4 Reprogrammed") == "ok: attempt 2\n"
-  hear(4, 1110, 19, "12:15:00")
-  hear(4, 3110, 20, "12:15:05")
+  zone_sends(4, 1110, 19, "12:15:00")
+  zone_sends(4, 3110, 20, "12:15:05")
 }
 
 const five_devices = """
@@ -637,20 +637,20 @@ fn with_five_devices(other_list: Str, scenario: fn()) {
     repeat_walk_with_retests()
     repeat_walk_with_codes()
     start([])
-    hear(1, 3110, 50, "12:16:00", account: "5678")
-    hear(1, 1110, 2, "12:16:05", account: "5678")
-    hear(1, 3110, 1, "12:16:10", account: "5678")
+    zone_sends(1, 3110, 50, "12:16:00", account: "5678")
+    zone_sends(1, 1110, 2, "12:16:05", account: "5678")
+    zone_sends(1, 3110, 1, "12:16:10", account: "5678")
     scenario()
   })
 }
 
 fn finish_garage_smoke() {
-  hear(1, 3110, 3, "12:16:15", account: "5678")
+  zone_sends(1, 3110, 3, "12:16:15", account: "5678")
   expect summary() == all_passed
-  hear(1, 1110, 4, "12:17:00", account: "5678")
-  hear(1, 1110, 6, "12:17:05", account: "5678")
-  hear(1, 3110, 7, "12:17:10", account: "5678")
-  hear(1, 3110, 5, "12:17:15", account: "5678")
+  zone_sends(1, 1110, 4, "12:17:00", account: "5678")
+  zone_sends(1, 1110, 6, "12:17:05", account: "5678")
+  zone_sends(1, 3110, 7, "12:17:10", account: "5678")
+  zone_sends(1, 3110, 5, "12:17:15", account: "5678")
 }
 
 test "a device is unfinished until each alarm has a restore that follows it in all three ways" {
@@ -752,15 +752,15 @@ fn send_latin1(body: Str, reason: Str) -> Text {
 test "a device that a corrected clock holds back says so, and passes after a retest" {
   with_five_devices("", () => {
     finish_garage_smoke()
-    hear(4, 1110, 21, "12:20:39")
-    hear(4, 3110, 22, "12:20:03")
+    zone_sends(4, 1110, 21, "12:20:39")
+    zone_sends(4, 3110, 22, "12:20:03")
     expect row_of(4)
       == "unfinished|1234|004|Kitchen heat|2|2|2027-01-06T12:20:03Z|"
         + "attempt 2; needs restore 1 x 3110 (its reports are stamped out of order)"
 
     expect ask("retest 1234 4 Clock corrected") == "ok: attempt 3\n"
-    hear(4, 1110, 23, "12:20:10")
-    hear(4, 3110, 24, "12:20:15")
+    zone_sends(4, 1110, 23, "12:20:10")
+    zone_sends(4, 3110, 24, "12:20:15")
     expect summary() == all_passed
   })
 }

@@ -1,27 +1,27 @@
-const fire: Codes = [codes.CodePair { activation: 1110, restore: 3110 }]
+import ./helpers { fire }
 
 fn problem_with(list: Str) -> Text {
-  _ = parse(list, fire) catch e { return "{e}" }
+  _ = parse(list, [fire]) catch e { return "{e}" }
   "none"
 }
 
 test "a list keeps its order, and labels are optional" {
-  listed = parse("account,zone,label\r\n12ab,010,\"Lobby, east\"\r\n12AB,2,\r\n", fire).listed
+  listed = parse("account,zone,label\r\n12ab,010,\"Lobby, east\"\r\n12AB,2,\r\n", [fire]).listed
   expect listed.keys()
     == [DeviceId { account: "12AB", zone: 10 }, DeviceId { account: "12AB", zone: 2 }]
   expect listed.values().map(listing => listing.label) == ["Lobby, east", ""]
-  expect parse("zone,account\n1,1234\n", fire).listed.size == 1
+  expect parse("zone,account\n1,1234\n", [fire]).listed.size == 1
 }
 
 test "a list with a mistake is refused" {
-  expect parse("account,zone\n", fire) fails BadList.empty
+  expect parse("account,zone\n", [fire]) fails BadList.empty
   expect problem_with("account,zone\n12ab,1\n12AB,001\n") == "account 12AB zone 1 is listed twice"
 
   row = each("12,1", "12G4,1", "1234,1000", "1234,-1", "1234,", "1234")
   expect problem_with("account,zone\n1234,5\n{row}\n").contains("line 3")
 }
 
-fn codes_in(list: Str, pairs: Codes = fire) -> List<Code?> {
+fn codes_in(list: Str, pairs: Codes = [fire]) -> List<Code?> {
   parse(list, pairs).listed.values().map(listing => listing.code)
 }
 
@@ -39,7 +39,7 @@ test "a code that isn't a given activation is refused, and its device is named" 
 }
 
 test "a code keeps its leading zeros, as it does in --codes" {
-  pairs: Codes = fire + [codes.CodePair { activation: 0, restore: 1 }]
+  pairs: Codes = [fire, codes.CodePair { activation: 0, restore: 1 }]
   expect codes_in("account,zone,code\n1234,1,0000\n", pairs) == [0]
   expect codes_in("account,zone,code\n1234,1,0\n", pairs) fails BadList.bad_code(_)
 }
@@ -78,7 +78,7 @@ test "each heading is read however it's written, and can't be there twice" (
   order = [0, 1, 2, 3].sorted_by(at => ways[at].position)
   header = order.map(at => ways[at].write(cells[at].0)).join(",")
   row = order.map(at => cells[at].1).join(",")
-  expect parse("{header}\n{row}\n", fire).listed == Map.of_pairs([
+  expect parse("{header}\n{row}\n", [fire]).listed == Map.of_pairs([
     (DeviceId { account: "1234", zone: 7 }, Listing { label: "Hall", code: 1110 }),
   ])
 
@@ -139,7 +139,7 @@ test "every device line is listed, or else the first line that runs over is name
     if first_broken is some(number) {
       expect "{problem_with(list + ending)} ".contains("on line {number} ")
     } else {
-      expect parse(list + ending, fire).listed.values().map(listing => listing.label) == labels
+      expect parse(list + ending, [fire]).listed.values().map(listing => listing.label) == labels
     }
   }
 }

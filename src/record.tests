@@ -1,18 +1,14 @@
 import ./attempts { Order }
-import ./codes { CodePair }
-import ./helpers { report }
-
-const fire: Codes = [CodePair { activation: 1110, restore: 3110 }]
-const tamper: Codes = [CodePair { activation: 1137, restore: 3137 }]
+import ./helpers { fire, hear, tamper }
 
 fn rows(evidence: State, walk: Plan) -> Text { format(evidence, walk).lines()[1..].join("\n") }
 
 test "listed devices come in the list's order, and then unlisted ones in the table's" {
   var evidence = State.new()
-  _ = evidence.record(report("5678", 1, "1110 01 001", 1s))
-  _ = evidence.record(report("1234", 1, "3110 01 005", 2s))
-  _ = evidence.record(report("1234", 2, "1602 00 000", 3s))
-  walk = plan.parse("account,zone,label\n1234,9,\"6\"\" valve, west\"\n1234,2,-1 floor\n", fire)
+  _ = hear(edit evidence, 1, "1110 01 001", 1s, account: "5678")
+  _ = hear(edit evidence, 1, "3110 01 005", 2s)
+  _ = hear(edit evidence, 2, "1602 00 000", 3s)
+  walk = plan.parse("account,zone,label\n1234,9,\"6\"\" valve, west\"\n1234,2,-1 floor\n", [fire])
   expect rows(evidence, walk) == """
     1234,009,"6"" valve, west",1,silent,0,0,,,,
     1234,002,-1 floor,1,silent,0,0,,,,
@@ -24,34 +20,34 @@ test "listed devices come in the list's order, and then unlisted ones in the tab
 test "first and last go by arrival, and not by timestamp" {
   var evidence = State.new()
   for at, code in [1602, 1110, 1110, 3110, 3110, 1602] {
-    _ = evidence.record(report("1234", at, "{code} 01 001", 9s - 1s * at))
+    _ = hear(edit evidence, at, "{code} 01 001", 9s - 1s * at)
   }
 
-  expect rows(evidence, plan.parse("account,zone\n1234,1\n", fire))
+  expect rows(evidence, plan.parse("account,zone\n1234,1\n", [fire]))
     == "1234,001,,1,unfinished,2,2,1970-01-01T00:00:08Z,1970-01-01T00:00:05Z,,"
 }
 
 test "every attempt is judged by the list and the codes that are given now" {
   list = "account,zone\n1234,1\n"
-  walk = plan.parse(list, fire)
+  walk = plan.parse(list, [fire])
   device = DeviceId { account: "1234", zone: 1 }
   var evidence = State.new()
   expect evidence.carry_out(Order { action: :skip, device, reason: "Locked" }, walk) == :skipped
-  _ = evidence.record(report("1234", 1, "1110 01 001", 1s))
+  _ = hear(edit evidence, 1, "1110 01 001", 1s)
   expect evidence.carry_out(Order { action: :retest, device, reason: "Stuck" }, walk) == :began(2)
-  _ = evidence.record(report("1234", 2, "1137 01 001", 2s))
-  _ = evidence.record(report("1234", 3, "3137 01 001", 3s))
+  _ = hear(edit evidence, 2, "1137 01 001", 2s)
+  _ = hear(edit evidence, 3, "3137 01 001", 3s)
   expect evidence.carry_out(Order { action: :skip, device, reason: "Late" }, walk) == :skipped
 
   expect rows(evidence, walk) == """
     1234,001,,1,unfinished,1,0,1970-01-01T00:00:01Z,,,
     1234,001,,2,skipped,0,0,,,Stuck,Late
     """
-  expect rows(evidence, plan.parse(list, tamper)) == """
+  expect rows(evidence, plan.parse(list, [tamper])) == """
     1234,001,,1,skipped,0,0,,,,Locked
     1234,001,,2,passed,1,1,1970-01-01T00:00:02Z,1970-01-01T00:00:03Z,Stuck,
     """
-  expect rows(evidence, plan.parse("account,zone\n1234,2\n", fire + tamper)) == """
+  expect rows(evidence, plan.parse("account,zone\n1234,2\n", [fire, tamper])) == """
     1234,002,,1,silent,0,0,,,,
     1234,001,,1,unlisted,2,1,1970-01-01T00:00:01Z,1970-01-01T00:00:03Z,,
     """
@@ -59,23 +55,23 @@ test "every attempt is judged by the list and the codes that are given now" {
 
 test "every attempt is judged by the device's code in the list that's given now" {
   list = "account,zone,code\n1234,1,1110\n"
-  walk = plan.parse(list, fire + tamper)
+  walk = plan.parse(list, [fire, tamper])
   device = DeviceId { account: "1234", zone: 1 }
   var evidence = State.new()
-  _ = evidence.record(report("1234", 1, "1137 01 001", 1s))
-  _ = evidence.record(report("1234", 2, "3137 01 001", 2s))
+  _ = hear(edit evidence, 1, "1137 01 001", 1s)
+  _ = hear(edit evidence, 2, "3137 01 001", 2s)
   expect evidence.carry_out(Order { action: :skip, device, reason: "Wrong" }, walk)
     == :refused(:not_silent)
   expect evidence.carry_out(Order { action: :retest, device, reason: "Mended" }, walk) == :began(2)
-  _ = evidence.record(report("1234", 3, "1110 01 001", 3s))
-  _ = evidence.record(report("1234", 4, "3110 01 001", 4s))
+  _ = hear(edit evidence, 3, "1110 01 001", 3s)
+  _ = hear(edit evidence, 4, "3110 01 001", 4s)
 
   (code, first, second) = each(
     ("1110", "unfinished", "passed"),
     ("1137", "passed", "unfinished"),
     ("", "passed", "passed"),
   )
-  now = plan.parse(list.replace("1110", code), fire + tamper)
+  now = plan.parse(list.replace("1110", code), [fire, tamper])
   expect rows(evidence, now) == """
     1234,001,,1,{first},1,1,1970-01-01T00:00:01Z,1970-01-01T00:00:02Z,,
     1234,001,,2,{second},1,1,1970-01-01T00:00:03Z,1970-01-01T00:00:04Z,Mended,
@@ -102,7 +98,7 @@ fn Tally.status(self) -> Str {
 test "any walk, with commands and resends, agrees with a tally of each attempt" (
   steps: List<Step>,
 ) {
-  walk = plan.parse("account,zone\n1234,0\n1234,1\n", fire)
+  walk = plan.parse("account,zone\n1234,0\n1234,1\n", [fire])
   var evidence = State.new(), sent = List<(Int, Text)>()
   var tallies: List<List<Tally>> = [[Tally {}], [Tally {}]]
   for at, step in steps.first_items(190) {  // These reach neither attempt 99 nor five minutes.
@@ -113,13 +109,13 @@ test "any walk, with commands and resends, agrees with a tally of each attempt" 
         tally.open = if is_trip { tally.open + 1 } else { max(tally.open - 1, 0) }
         tally.skip = ""
         event = if is_trip { "1110 01 00{zone}" } else { "3110 01 00{zone}" }
-        expect evidence.record(report("1234", at, event, 1s * at)) == :counted
+        expect hear(edit evidence, at, event, 1s * at) == :counted
         sent.push((at, event))
       }
       :resend(which) => {
         if sent.is_empty() { continue }
         (sequence, event) = sent[Int(which) % sent.size]
-        expect evidence.record(report("1234", sequence, event, 1s * at)) == :repeat
+        expect hear(edit evidence, sequence, event, 1s * at) == :repeat
       }
       :retest(zone) | :skip(zone) => {
         edit made = tallies[zone]
@@ -166,7 +162,7 @@ fn CodedTally.status(self, code: Str) -> Str {
 test "any walk with right and wrong codes agrees with a tally of each attempt" (
   steps: List<CodedStep>,
 ) {
-  pairs: Codes = fire + tamper
+  pairs: Codes = [fire, tamper]
   code = each("1110", "1137", "")
   walk = plan.parse("account,zone,code\n1234,1,{code}\n", pairs)
   retest = Order { action: :retest, device: DeviceId { account: "1234", zone: 1 }, reason: "Why" }
@@ -177,12 +173,12 @@ test "any walk with right and wrong codes agrees with a tally of each attempt" (
       :trip(kind) => {
         tally.trips.push(pairs[kind].activation)
         tally.open[kind] += 1
-        _ = evidence.record(report("1234", at, "{pairs[kind].activation} 01 001", 1s * at))
+        _ = hear(edit evidence, at, "{pairs[kind].activation} 01 001", 1s * at)
       }
       :restore(kind) => {
         tally.restores += 1
         tally.open[kind] = max(tally.open[kind] - 1, 0)
-        _ = evidence.record(report("1234", at, "{pairs[kind].restore} 01 001", 1s * at))
+        _ = hear(edit evidence, at, "{pairs[kind].restore} 01 001", 1s * at)
       }
       :retest => {
         if tally.status(code) != "silent" { made.push(CodedTally {}) }

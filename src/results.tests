@@ -1,10 +1,7 @@
 import ./codes { CodePair }
-import ./helpers { report }
+import ./helpers { fire, hear, pull_station, tamper, zone_1_sends }
 
-const pairs: Codes = [
-  CodePair { activation: 1110, restore: 3110 },
-  CodePair { activation: 1137, restore: 3137 },
-]
+const pairs: Codes = [fire, tamper]
 
 test "the table shows each kind of device, with the passes last" {
   list = "account,zone,label\n1234,1,Lobby\n1234,2,Stair\n1234,3,Attic\n1234,4,Shop\n1234,5,Loft\n"
@@ -22,7 +19,7 @@ test "the table shows each kind of device, with the passes last" {
     ("1234", "1602 00 000"),
   ]
   var evidence = State.new()
-  for at, (account, event) in events { _ = evidence.record(report(account, at, event, 1s * at)) }
+  for at, (account, event) in events { _ = hear(edit evidence, at, event, 1s * at, account) }
 
   expect format(evidence, plan.parse(list, pairs)) == """
     1 of 5 passed, 2 unfinished, 2 silent, 2 unlisted
@@ -42,10 +39,7 @@ test "the table shows each kind of device, with the passes last" {
 // Zone 1's row, after panel 1234 sends these sequence numbers and codes, ten minutes apart.
 fn row_after(sent: [(Int, Int)]) -> Text {
   var evidence = State.new()
-  for at, (sequence, code) in sent {
-    _ = evidence.record(report("1234", sequence, "{code} 01 001", 10m * at))
-  }
-
+  zone_1_sends(edit evidence, sent, step: 10m)
   format(evidence, plan.parse("account,zone\n1234,1\n", pairs)).lines()[3]
 }
 
@@ -89,7 +83,7 @@ test "a late resend doesn't clear an alarm from a panel that has repeated its wh
 fn standing_after(sent: [Int], step: Duration = 1s) -> Text {
   var evidence = State.new()
   for at, code in sent {
-    _ = evidence.record(report("1234", at, "{code.zero_pad(4)} 01 001", 1h + step * at))
+    _ = hear(edit evidence, at, "{code.zero_pad(4)} 01 001", 1h + step * at)
   }
 
   walk = plan.parse(
@@ -146,7 +140,7 @@ test "any walk, with resends, agrees with a tally of what the inspector did" (st
     }
 
     (sender, sequence, event) = sent[sent.size - 1]
-    _ = evidence.record(report(accounts[sender], sequence, event, 1s * at))
+    _ = hear(edit evidence, sequence, event, 1s * at, account: accounts[sender])
   }
 
   var expected = List<Text>()
@@ -192,7 +186,7 @@ test "however late its resends are, a device that's in alarm isn't passed" (step
     }
 
     (sequence, event) = sent[sent.size - 1]
-    _ = evidence.record(report("1234", sequence, event, now))
+    _ = hear(edit evidence, sequence, event, now)
     if open > 0 {
       expect format(evidence, walk).starts_with("0 of 1 passed, 1 unfinished")
     }
@@ -222,11 +216,9 @@ test "whatever is lost and resent, a pass needs each restore to be made after it
 
   // The panel's numbers may come round, and it may have used them before it restarted.
   (first, used_before) = each((1, 0), (9997, 0), (1, 50))
-  for number in 1..=used_before {
-    _ = evidence.record(report("1234", number, "1602 00 000", now))
-  }
+  for number in 1..=used_before { _ = hear(edit evidence, number, "1602 00 000", now) }
 
-  _ = evidence.record(report("1234", first, "1305 00 000", now))
+  _ = hear(edit evidence, first, "1305 00 000", now)
 
   for step in steps.first_items(99) {  // NOTES.md limits how far a report can be overtaken.
     (at, time) = match step {
@@ -247,7 +239,7 @@ test "whatever is lost and resent, a pass needs each restore to be made after it
     }
 
     event = if made[at].is_trip { "1110 01 001" } else { "3110 01 001" }
-    _ = evidence.record(report("1234", (first + at) % 9999 + 1, event, time))
+    _ = hear(edit evidence, (first + at) % 9999 + 1, event, time)
     made[at].has_arrived = true
     expect has_earned_pass(made) or format(evidence, walk).starts_with("0 of 1 passed")
   }
@@ -255,12 +247,10 @@ test "whatever is lost and resent, a pass needs each restore to be made after it
 
 test "a wrong code doesn't pass a device, however the column's heading is written" {
   heading = each("Code", "code\u{a0}")
-  walk = plan.parse(
-    "account,zone,label,{heading}\n1234,1,Lobby smoke,1110\n",
-    pairs + [CodePair { activation: 1115, restore: 3115 }],
-  )
+  walk =
+    plan.parse("account,zone,label,{heading}\n1234,1,Lobby smoke,1110\n", pairs + [pull_station])
   var evidence = State.new()
-  for at, code in [1115, 3115] { _ = evidence.record(report("1234", at, "{code} 01 001", 0s)) }
+  zone_1_sends(edit evidence, [(0, 1115), (1, 3115)])
 
   row = copy format(evidence, walk).lines()[3]
   expect row.starts_with("unfinished") and row.ends_with("  expected 1110, sent 1115")

@@ -1,5 +1,5 @@
-const fire = CodePair { activation: 1110, restore: 3110 }
-const tamper = CodePair { activation: 1137, restore: 3137 }
+import ./helpers { fire, tamper }
+
 const pairs: Codes = [fire, tamper]
 
 fn entry(code: Code, second: Int) -> Entry { Entry { code, sent_at: Moment.from_seconds(second) } }
@@ -121,7 +121,8 @@ fn history_of(sent: [Sent]) -> List<Entry> {
   })
 }
 
-// The ticket's words, done by trying every way to give the alarms from `at` on their own restores.
+// Tries every way to give the alarms from `at` on their own restores. One and the same restore has
+// to follow an alarm by arrival, by timestamp and by number.
 fn fewest_unrestored(sent: [Sent], at: Size = 0, used: [Int] = []) -> Int {
   alarm = sent.get(at) else return 0
   if not alarm.is_alarm { return fewest_unrestored(sent, at + 1, used) }
