@@ -2,6 +2,7 @@ import ./codes { CodePair }
 import ./helpers { fire, pull_station, tamper, zone_1_sends }
 import ./plan { Plan }
 import ./results
+import ./shown { row_in }
 import ./state { State }
 
 // Zones 1 and 2 of panel 1234 are listed.
@@ -12,22 +13,20 @@ fn order(action: Action, zone: Int = 1, reason: Str = "Why") -> Order {
 }
 
 // Zone 1's status, activations, restores and note.
-fn row(evidence: State, listed: Plan) -> Text {
-  lines = results.format(evidence, listed).lines().map(line => line.words().map(word => copy word))
-  words = lines.first_where(line => line.get(2) == "001") else panic("zone 1 has a row")
-  ([words[0], words[3], words[4]] + words[6..]).join(" ")
+fn brief_row(evidence: State, listed: Plan) -> Text {
+  row_in(results.format(evidence, listed), zone: 1).brief()
 }
 
 test "a retest leaves behind what was owed, and what was earned" {
   var evidence = State.new()
   zone_1_sends(edit evidence, [(1, 1110), (2, each(1110, 3110))])
   expect evidence.carry_out(order(:retest), walk()) == :began(2)
-  expect row(evidence, walk()) == "silent 0 0 attempt 2"
+  expect brief_row(evidence, walk()) == "silent 0 0 attempt 2"
 
   zone_1_sends(edit evidence, [(3, 3110)])
-  expect row(evidence, walk()) == "unfinished 0 1 attempt 2; restored, but never activated"
+  expect brief_row(evidence, walk()) == "unfinished 0 1 attempt 2; restored, but never activated"
   zone_1_sends(edit evidence, [(4, 1110), (5, 3110)])
-  expect row(evidence, walk()) == "passed 1 2 attempt 2"
+  expect brief_row(evidence, walk()) == "passed 1 2 attempt 2"
 }
 
 test "resends from before a retest don't pass the device" {
@@ -35,13 +34,13 @@ test "resends from before a retest don't pass the device" {
   zone_1_sends(edit evidence, [(1, 1110), (2, 3110)])
   expect evidence.carry_out(order(:retest), walk()) == :began(2)
   zone_1_sends(edit evidence, [(1, 1110), (2, 3110)], each(0s, 5m))
-  expect row(evidence, walk()) == "silent 0 0 attempt 2"
+  expect brief_row(evidence, walk()) == "silent 0 0 attempt 2"
 
   zone_1_sends(edit evidence, [(1, 1110)], 1h)
-  expect row(evidence, walk())
+  expect brief_row(evidence, walk())
     == "unfinished 1 0 attempt 2; needs restore 1 x 3110 (a report may be a resend)"
   zone_1_sends(edit evidence, [(each(2, 3), 3110)], 1h)
-  expect row(evidence, walk()) == "unfinished 1 1 attempt 2; needs a new activation"
+  expect brief_row(evidence, walk()) == "unfinished 1 1 attempt 2; needs a new activation"
 }
 
 test "two restores that each come too early in one way don't clear an alarm between them" {
@@ -53,11 +52,11 @@ test "two restores that each come too early in one way don't clear an alarm betw
   }
 
   zone_1_sends(edit evidence, [(50, 3110), (2, 1110), (1, 3110)], step: 5s)
-  expect row(evidence, walk())
+  expect brief_row(evidence, walk())
     == "unfinished 1 2 {attempt}needs restore 1 x 3110 (its reports are numbered out of order)"
 
   zone_1_sends(edit evidence, [(3, 3110)], 15s)
-  expect row(evidence, walk()).starts_with("passed 1 3")
+  expect brief_row(evidence, walk()).starts_with("passed 1 3")
 }
 
 // Zone 1 should send 1110, and 1115 is given too.
@@ -70,12 +69,13 @@ test "after a retest, a new wrong code and a resend of the right one don't add u
   zone_1_sends(edit evidence, [(1, 1110), (2, 3110)])
   expect evidence.carry_out(order(:retest), walk_with_code()) == :began(2)
   zone_1_sends(edit evidence, [(3, 1115), (4, 3115)])
-  expect row(evidence, walk_with_code()) == "unfinished 1 1 attempt 2; expected 1110, sent 1115"
+  expect brief_row(evidence, walk_with_code())
+    == "unfinished 1 1 attempt 2; expected 1110, sent 1115"
 
   zone_1_sends(edit evidence, [(1, 1110), (2, 3110)], 1h)
-  expect row(evidence, walk_with_code()) == "unfinished 2 2 attempt 2; needs a new activation"
+  expect brief_row(evidence, walk_with_code()) == "unfinished 2 2 attempt 2; needs a new activation"
   zone_1_sends(edit evidence, [(5, 1110), (6, 3110)], 1h)
-  expect row(evidence, walk_with_code()) == "passed 3 3 attempt 2"
+  expect brief_row(evidence, walk_with_code()) == "passed 3 3 attempt 2"
 }
 
 test "a wrong code that may be a resend is named, before the rest of the note" {
@@ -83,7 +83,7 @@ test "a wrong code that may be a resend is named, before the rest of the note" {
   zone_1_sends(edit evidence, [(1, 1115), (2, 3115)])
   expect evidence.carry_out(order(:retest), walk_with_code()) == :began(2)
   zone_1_sends(edit evidence, [(1, 1115), (2, 3115)], 1h)
-  expect row(evidence, walk_with_code())
+  expect brief_row(evidence, walk_with_code())
     == "unfinished 1 1 attempt 2; expected 1110, sent 1115; needs a new activation"
 }
 
@@ -100,7 +100,7 @@ test "a retest gets the first refusal that applies, up to attempt 99" {
   expect evidence.carry_out(order(:retest), walk()) == :refused(:nothing_to_retest)
   zone_1_sends(edit evidence, [(100, 1110), (101, 3110)])
   expect evidence.carry_out(order(:retest), walk()) == :refused(:too_many_attempts)
-  expect row(evidence, walk()) == "passed 1 1 attempt 99"
+  expect brief_row(evidence, walk()) == "passed 1 1 attempt 99"
 }
 
 test "a device that's dropped from the list has all its reports in one attempt" {
@@ -108,24 +108,24 @@ test "a device that's dropped from the list has all its reports in one attempt" 
   zone_1_sends(edit evidence, [(1, 1110)])
   expect evidence.carry_out(order(:retest), walk()) == :began(2)
   without = plan.parse("account,zone\n1234,2\n", [fire])
-  expect row(evidence, without) == "unlisted 1 0 needs restore 1 x 3110"
+  expect brief_row(evidence, without) == "unlisted 1 0 needs restore 1 x 3110"
 }
 
 test "a skip lasts only while its attempt has none of the given codes" {
   var evidence = State.new()
   expect evidence.carry_out(order(:skip, reason: "Locked"), walk()) == :skipped
   zone_1_sends(edit evidence, [(1, 1602)])
-  expect row(evidence, walk()) == "skipped 0 0 Locked"
+  expect brief_row(evidence, walk()) == "skipped 0 0 Locked"
   expect evidence.carry_out(order(:retest), walk()) == :refused(:nothing_to_retest)
 
   zone_1_sends(edit evidence, [(2, 3110)])
-  expect row(evidence, walk()) == "unfinished 0 1 restored, but never activated"
-  expect row(evidence, walk(tamper)) == "skipped 0 0 Locked"
+  expect brief_row(evidence, walk()) == "unfinished 0 1 restored, but never activated"
+  expect brief_row(evidence, walk(tamper)) == "skipped 0 0 Locked"
 
   expect evidence.carry_out(order(:retest), walk()) == :began(2)
-  expect row(evidence, walk()) == "silent 0 0 attempt 2"
+  expect brief_row(evidence, walk()) == "silent 0 0 attempt 2"
   expect evidence.carry_out(order(:skip, reason: "Too high"), walk()) == :skipped
-  expect row(evidence, walk()) == "skipped 0 0 attempt 2; Too high"
+  expect brief_row(evidence, walk()) == "skipped 0 0 attempt 2; Too high"
 }
 
 test "a skip gets the first refusal that applies" {
@@ -160,9 +160,9 @@ test "however late its resends are, a device passes only if it's tripped and res
       }
     }
 
-    expect (trips > 0 and open == 0) or not row(evidence, walk()).starts_with("passed")
+    expect (trips > 0 and open == 0) or not brief_row(evidence, walk()).starts_with("passed")
   }
 
   zone_1_sends(edit evidence, sent, now + 10m)
-  expect (trips > 0 and open == 0) or not row(evidence, walk()).starts_with("passed")
+  expect (trips > 0 and open == 0) or not brief_row(evidence, walk()).starts_with("passed")
 }

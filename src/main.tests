@@ -6,6 +6,7 @@ import server/scenarios {
 }
 import ./frame
 import ./helpers { chunk_of }
+import ./shown { row_in, rows_in, ShownRow }
 import ./timestamp
 
 with scenarios
@@ -393,11 +394,7 @@ test "the record is sent on the control port" {
 }
 
 // The table's rows, with a | between cells.
-fn table_rows() -> List<Text> {
-  read_results().lines()[3..].map(line => {
-    line.split_text("  ").map(cell => cell.trim()).filter(cell => cell != "").join("|")
-  })
-}
+fn table_rows() -> List<Text> { rows_in(read_results()).map(row => row.whole()) }
 
 // A panel sends a report that's stamped with this time on 6 January 2027, and gets its ACK.
 fn zone_sends(zone: Int, code: Int, sequence: Int, time: Str, account: Str = "1234") {
@@ -482,7 +479,7 @@ test "a walk with retests and a skip gives its record, and outlasts a crash and 
       == "1234,003,Attic heat,1,unfinished,1,0,2027-01-06T12:10:00Z,,,"
 
     start(settings.replace("list.csv", "shorter.csv").words().map(word => copy word))
-    expect table_rows()[1] == "unlisted|1234|002|3|2|2027-01-06T12:01:05Z|needs restore 1 x 3110"
+    expect table_rows()[1] == "unlisted|1234|002||3|2|2027-01-06T12:01:05Z|needs restore 1 x 3110"
     start(settings.words().map(word => copy word))
     expect table_rows()[3] == pull_station
   })
@@ -508,9 +505,7 @@ fn repeat_walk_with_retests() {
   zone_sends(3, 1110, 11, "12:10:00")
 }
 
-fn row_of(zone: Int) -> Text {
-  table_rows().first_where(row => row.contains("|1234|{zone.zero_pad(3)}|")) else "no row"
-}
+fn row_of(zone: Int, account: Str = "1234") -> ShownRow { row_in(read_results(), zone, account) }
 
 test "a walk goes on with a code for each device, and is judged by the list at each start" {
   coded = """
@@ -535,33 +530,33 @@ test "a walk goes on with a code for each device, and is judged by the list at e
     expect table_rows() == [
       "unfinished|1234|002|Pull station|1|1|2027-01-06T12:01:05Z|attempt 2; expected 1115, sent 1110",
       "unfinished|1234|003|Attic heat|1|0|2027-01-06T12:10:00Z|needs restore 1 x 3110",
-      "silent|1234|004|Kitchen heat|0|0|-",
-      "unlisted|1234|044|1|0|2027-01-06T12:02:10Z|needs restore 1 x 3110",
+      "silent|1234|004|Kitchen heat|0|0|-|",
+      "unlisted|1234|044||1|0|2027-01-06T12:02:10Z|needs restore 1 x 3110",
       "passed|1234|001|Lobby smoke, east|2|2|2027-01-06T12:09:05Z|attempt 2",
     ]
 
     zone_sends(2, 1115, 12, "12:11:00")
-    expect row_of(2).ends_with("|attempt 2; needs restore 1 x 3115")
+    expect row_of(2).note == "attempt 2; needs restore 1 x 3115"
     zone_sends(2, 3115, 13, "12:11:05")
-    expect row_of(2) == "passed|1234|002|Pull station|2|2|2027-01-06T12:11:05Z|attempt 2"
+    expect row_of(2).whole() == "passed|1234|002|Pull station|2|2|2027-01-06T12:11:05Z|attempt 2"
 
     zone_sends(3, 3110, 14, "12:12:00")
-    expect row_of(3).starts_with("passed")
+    expect row_of(3).status == "passed"
     expect ask("retest 1234 3 Moved") == "ok: attempt 2\n"
     zone_sends(3, 1115, 15, "12:13:00")
     zone_sends(3, 3115, 16, "12:13:05")
-    expect row_of(3).starts_with("passed")
+    expect row_of(3).status == "passed"
 
     zone_sends(4, 1115, 17, "12:14:00")
     zone_sends(4, 3115, 18, "12:14:05")
-    expect row_of(4)
+    expect row_of(4).whole()
       == "unfinished|1234|004|Kitchen heat|1|1|2027-01-06T12:14:05Z|expected 1110, sent 1115"
     expect ask("skip 1234 4 Wrong type") == "error: not silent\n"
 
     expect ask("retest 1234 4 Reprogrammed") == "ok: attempt 2\n"
     zone_sends(4, 1110, 19, "12:15:00")
     zone_sends(4, 3110, 20, "12:15:05")
-    expect row_of(4).starts_with("passed")
+    expect row_of(4).status == "passed"
     expect ask("record").lines().filter(line => line.starts_with("1234,004,")).join("\n") == """
       1234,004,Kitchen heat,1,unfinished,1,1,2027-01-06T12:14:00Z,2027-01-06T12:14:05Z,,
       1234,004,Kitchen heat,2,passed,1,1,2027-01-06T12:15:00Z,2027-01-06T12:15:05Z,Reprogrammed,
@@ -663,7 +658,7 @@ test "a device is unfinished until each alarm has a restore that follows it in a
     )
 
     finish_garage_smoke()
-    expect table_rows()[5] == "passed|5678|001|Garage smoke|3|5|2027-01-06T12:17:15Z"
+    expect table_rows()[5] == "passed|5678|001|Garage smoke|3|5|2027-01-06T12:17:15Z|"
   })
 }
 
@@ -715,7 +710,7 @@ test "it starts with CRLF, a quoted comma and a doubled quote in the list" {
   with_five_devices(quoted, () => {
     finish_garage_smoke()
     expect start_and_list_ignored(settings_for("other.csv")) == []
-    expect row_of(2).contains(`|Riser, 6" valve|`) and summary() == all_passed
+    expect row_of(2).label == `Riser, 6" valve` and summary() == all_passed
   })
 }
 
@@ -754,7 +749,7 @@ test "a device that a corrected clock holds back says so, and passes after a ret
     finish_garage_smoke()
     zone_sends(4, 1110, 21, "12:20:39")
     zone_sends(4, 3110, 22, "12:20:03")
-    expect row_of(4)
+    expect row_of(4).whole()
       == "unfinished|1234|004|Kitchen heat|2|2|2027-01-06T12:20:03Z|"
         + "attempt 2; needs restore 1 x 3110 (its reports are stamped out of order)"
 

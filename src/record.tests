@@ -1,7 +1,19 @@
 import ./attempts { Order }
 import ./helpers { fire, hear, tamper }
+import ./shown { row_in }
 
 fn rows(evidence: State, walk: Plan) -> Text { format(evidence, walk).lines()[1..].join("\n") }
+
+// Each row's cells under these headings, with a space between them.
+fn columns(evidence: State, walk: Plan, wanted: [Text]) -> List<Text> {
+  text = format(evidence, walk)
+  var reader = csv.named_reader(text, ','), found = List<Text>()
+  while reader.next() {
+    found.push(wanted.map(name => reader.get(name) else panic("that's a heading")).join(" "))
+  }
+
+  found
+}
 
 test "listed devices come in the list's order, and then unlisted ones in the table's" {
   var evidence = State.new()
@@ -76,7 +88,7 @@ test "every attempt is judged by the device's code in the list that's given now"
     1234,001,,1,{first},1,1,1970-01-01T00:00:01Z,1970-01-01T00:00:02Z,,
     1234,001,,2,{second},1,1,1970-01-01T00:00:03Z,1970-01-01T00:00:04Z,Mended,
     """
-  expect results.format(evidence, now).lines()[3].starts_with(second)
+  expect row_in(results.format(evidence, now), zone: 1).status == second
 }
 
 type Bit = Int where 0 <= it <= 1
@@ -134,18 +146,22 @@ test "any walk, with commands and resends, agrees with a tally of each attempt" 
   }
 
   var expected = List<Text>()
-  shown =
-    results.format(evidence, walk).lines()[3..].map(line => line.words().list()[..5].join(" "))
   for zone, made in tallies {
     for at, tally in made {
       counts = "{tally.trips} {tally.restores}"
       expected.push("00{zone} {at + 1} {tally.status()} {counts} {tally.began} {tally.skip}")
-      if at == made.size - 1 { expect shown.has("{tally.status()} 1234 00{zone} {counts}") }
     }
+
+    current = made[made.size - 1]
+    row = row_in(results.format(evidence, walk), zone)
+    expect row.status == current.status()
+    expect row.activations == "{current.trips}" and row.restores == "{current.restores}"
   }
 
-  filed = csv.rows(format(evidence, walk), ',')
-  expect filed[1..].map(cells => (cells[1..2] + cells[3..7] + cells[9..]).join(" ")) == expected
+  wanted: List<Text> = [
+    "zone", "attempt", "status", "activations", "restores", "retest_reason", "skip_reason",
+  ]
+  expect columns(evidence, walk, wanted) == expected
 }
 
 type CodedStep = trip(kind: Bit) | restore(kind: Bit) | retest
@@ -187,18 +203,17 @@ test "any walk with right and wrong codes agrees with a tally of each attempt" (
     }
   }
 
-  filed = csv.rows(format(evidence, walk), ',')
-  expect filed[1..].map(cells => cells[4..7].join(" "))
+  expect columns(evidence, walk, ["status", "activations", "restores"])
     == made.map(tally => "{tally.status(code)} {tally.trips.size} {tally.restores}")
 
   current = made[made.size - 1]
-  shown = copy results.format(evidence, walk).lines()[3]
-  expect shown.starts_with(current.status(code))
+  row = row_in(results.format(evidence, walk), zone: 1)
+  expect row.status == current.status(code)
   if code != ""
       and current.trips.all(sent => "{sent}" != code)
       and current.trips.last() is some(last) {
-    expect shown.contains("expected {code}, sent {last}")
+    expect row.note.contains("expected {code}, sent {last}")
   } else {
-    expect not shown.contains("expected")
+    expect not row.note.contains("expected")
   }
 }

@@ -1,7 +1,9 @@
 import ./codes { CodePair }
 import ./helpers { fire, hear, pull_station, tamper, zone_1_sends }
+import ./shown { row_in, rows_in, ShownRow }
 
 const pairs: Codes = [fire, tamper]
+const leading_zero = CodePair { activation: 115, restore: 3115 }
 
 test "the table shows each kind of device, with the passes last" {
   list = "account,zone,label\n1234,1,Lobby\n1234,2,Stair\n1234,3,Attic\n1234,4,Shop\n1234,5,Loft\n"
@@ -36,79 +38,71 @@ test "the table shows each kind of device, with the passes last" {
     """
 }
 
-// Zone 1's row, after panel 1234 sends these sequence numbers and codes, ten minutes apart.
-fn row_after(sent: [(Int, Int)]) -> Text {
+// Zone 1's row, after it sends these sequence numbers and codes. `code` is its cell in the list.
+fn row_after(sent: [(Int, Int)], step: Duration = 10m, code: Str = "") -> ShownRow {
   var evidence = State.new()
-  zone_1_sends(edit evidence, sent, step: 10m)
-  format(evidence, plan.parse("account,zone\n1234,1\n", pairs)).lines()[3]
+  zone_1_sends(edit evidence, sent, 1h, step)
+  walk = plan.parse("account,zone,code\n1234,1,{code}\n", pairs + [leading_zero])
+  row_in(format(evidence, walk), zone: 1)
 }
 
 test "a late resend leaves a device unfinished, and its row says why" {
   row = row_after([(1, 1110), (2, 3110), (3, 1110), (2, 3110)])
-  expect row.starts_with("unfinished")
-  expect row.ends_with("needs restore 1 x 3110 (a report may be a resend)")
+  expect row.status == "unfinished"
+  expect row.note == "needs restore 1 x 3110 (a report may be a resend)"
 }
 
 test "a panel that starts its numbers again, or never changes them, can pass a device again" {
-  expect row_after([(1, 1110), (2, 3110), (1, 1110)]).starts_with("unfinished")
-  expect row_after([(1, 1110), (2, 3110), (1, 1110), (2, 3110)]).starts_with("passed")
-  expect row_after([(0, 3110), (0, 1110), (0, 3110)]).starts_with("passed")
+  expect row_after([(1, 1110), (2, 3110), (1, 1110)]).status == "unfinished"
+  expect row_after([(1, 1110), (2, 3110), (1, 1110), (2, 3110)]).status == "passed"
+  expect row_after([(0, 3110), (0, 1110), (0, 3110)]).status == "passed"
 }
 
 test "a restore that's numbered up to 100 before its alarm doesn't clear it, and the row says why" {
   (alarm, restore) = each((2, 1), (101, 1), (1, 9999))
   row = row_after([(alarm, 1110), (restore, 3110)])
-  expect row.starts_with("unfinished")
-  expect row.ends_with("needs restore 1 x 3110 (its reports are numbered out of order)")
+  expect row.status == "unfinished"
+  expect row.note == "needs restore 1 x 3110 (its reports are numbered out of order)"
 }
 
 test "a restore clears its alarm if the numbers have come round, or the panel has restarted" {
-  expect row_after([(9999, 1110), (1, 3110)]).starts_with("passed")
-  expect row_after([(102, 1110), (1, 3110)]).starts_with("passed")
-  expect row_after([(1, 1602), (2, 1110), (1, 3110)]).starts_with("passed")
+  expect row_after([(9999, 1110), (1, 3110)]).status == "passed"
+  expect row_after([(102, 1110), (1, 3110)]).status == "passed"
+  expect row_after([(1, 1602), (2, 1110), (1, 3110)]).status == "passed"
 }
 
 test "a restore that's overtaken only by other events, or by the next trip, counts" {
-  expect row_after([(1, 1110), (3, 1602), (2, 3110)]).starts_with("passed")
-  expect row_after([(1, 1110), (3, 1110), (2, 3110), (4, 3110)]).starts_with("passed")
+  expect row_after([(1, 1110), (3, 1602), (2, 3110)]).status == "passed"
+  expect row_after([(1, 1110), (3, 1110), (2, 3110), (4, 3110)]).status == "passed"
 }
 
 test "a late resend doesn't clear an alarm from a panel that has repeated its whole walk" {
   walk: List<(Int, Int)> = [(1, 1110), (2, 3110), (3, 1110), (4, 3110)]
-  expect row_after(walk + [(1, 1110), (2, 3110), (3, 1110), (2, 3110)]).starts_with("unfinished")
-}
-
-// The status and note of a device whose code is 1110, after these codes. They arrive in the panel's
-// order, unless `step` makes its clock run backward.
-fn standing_after(sent: [Int], step: Duration = 1s) -> Text {
-  var evidence = State.new()
-  for at, code in sent {
-    _ = hear(edit evidence, at, "{code.zero_pad(4)} 01 001", 1h + step * at)
-  }
-
-  walk = plan.parse(
-    "account,zone,code\n1234,1,1110\n",
-    pairs + [CodePair { activation: 115, restore: 3115 }],
-  )
-  words = format(evidence, walk).lines()[3].words().map(word => copy word)
-  (words[..1] + words[6..]).join(" ")
+  expect row_after(walk + [(1, 1110), (2, 3110), (3, 1110), (2, 3110)]).status == "unfinished"
 }
 
 test "a device that has activated only with wrong codes is told which it sent last" {
-  expect standing_after([1137, 3137, 1602]) == "unfinished expected 1110, sent 1137"
-  expect standing_after([1137, 3137, 115, 3115, 3110]) == "unfinished expected 1110, sent 0115"
-  expect standing_after([115, 1137], step: -1s)
-    == "unfinished expected 1110, sent 1137; needs restore 1 x 3137, 1 x 3115"
+  expect row_after([(1, 1137), (2, 3137), (3, 1602)], code: "1110").brief()
+    == "unfinished 1 1 expected 1110, sent 1137"
+  expect row_after([(1, 1137), (2, 3137), (3, 115), (4, 3115), (5, 3110)], code: "1110").brief()
+    == "unfinished 2 3 expected 1110, sent 0115"
+  expect row_after([(1, 115), (2, 1137)], step: -1s, code: "1110").brief()
+    == "unfinished 2 0 expected 1110, sent 1137; needs restore 1 x 3137, 1 x 3115"
       + " (its reports are stamped out of order)"
 }
 
 test "a device isn't told of a wrong code if it hasn't activated, or has sent its own" {
-  expect standing_after([]) == "silent"
-  expect standing_after([1602]) == "silent sent only other codes, last 1602"
-  expect standing_after([3137]) == "unfinished restored, but never activated"
-  expect standing_after([1137, 3137, 1110]) == "unfinished needs restore 1 x 3110"
-  expect standing_after([1137, 1110, 3110]) == "unfinished needs restore 1 x 3137"
-  expect standing_after([1110, 3110, 1137, 3137]) == "passed"
+  expect row_after([], code: "1110").brief() == "silent 0 0"
+  expect row_after([(1, 1602)], code: "1110").brief()
+    == "silent 0 0 sent only other codes, last 1602"
+  expect row_after([(1, 3137)], code: "1110").brief()
+    == "unfinished 0 1 restored, but never activated"
+  expect row_after([(1, 1137), (2, 3137), (3, 1110)], code: "1110").brief()
+    == "unfinished 2 1 needs restore 1 x 3110"
+  expect row_after([(1, 1137), (2, 1110), (3, 3110)], code: "1110").brief()
+    == "unfinished 2 1 needs restore 1 x 3137"
+  expect row_after([(1, 1110), (2, 3110), (3, 1137), (4, 3137)], code: "1110").brief()
+    == "passed 2 2"
 }
 
 type Bit = Int where 0 <= it <= 1
@@ -155,8 +149,8 @@ test "any walk, with resends, agrees with a tally of what the inspector did" (st
   }
 
   results = format(evidence, plan.parse("account,zone\n123,0\n1234,0\n", pairs))
-  shown = results.lines()[3..].map(line => line.words().list()[..3].join(" "))
-  expect shown.sorted() == expected.sorted()
+  rows = rows_in(results).map(row => "{row.status} {row.account} {row.zone}")
+  expect rows.sorted() == expected.sorted()
 }
 
 type LateStep = trip | restore | resend(which: u8) | pause
@@ -252,13 +246,13 @@ test "a wrong code doesn't pass a device, however the column's heading is writte
   var evidence = State.new()
   zone_1_sends(edit evidence, [(0, 1115), (1, 3115)])
 
-  row = copy format(evidence, walk).lines()[3]
-  expect row.starts_with("unfinished") and row.ends_with("  expected 1110, sent 1115")
+  row = row_in(format(evidence, walk), zone: 1)
+  expect row.status == "unfinished" and row.note == "expected 1110, sent 1115"
 }
 
 test "a restore that's stamped before its alarm doesn't clear it, and the row says why" {
-  expect standing_after([1110, 3110], step: -36s)
-    == "unfinished needs restore 1 x 3110 (its reports are stamped out of order)"
+  expect row_after([(1, 1110), (2, 3110)], step: -36s, code: "1110").brief()
+    == "unfinished 1 1 needs restore 1 x 3110 (its reports are stamped out of order)"
 }
 
 test "a restore that's owed has the first hint that applies, or else it just hasn't come" {
