@@ -71,7 +71,7 @@ fn serve_control(port: net.Port, walk: Plan) {
 
 // The exit code is 2 for a bad option or list, 3 if the data is in use, 4 if it's damaged, and 1
 // for any other failure.
-fn main() {
+pub fn main() {
   system.private_file_modes()  // so that this machine's other users can't read what it saves
   options = cli.read<Options>("walktest")
   walk = read_plan(options.devices.path(), options.codes)

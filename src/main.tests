@@ -2,33 +2,18 @@
 import tasks
 import server/scenarios {
   checkpoint, close, connect_to, kill, move_clock, power_loss, run_command, send_sigterm,
-  set_disk_fault, start, stored_rows, wait, write_bytes,
+  set_disk_fault, start, stored_rows, wait, write_bytes, write_file,
 }
 import ./frame
 import ./helpers { chunk_of }
+import ./scenes {
+  ack, arguments, ask, complaint_about, control_port, read_results, restart_after, send,
+  start_and_list_ignored, start_with, summary, two_devices, with_machine, with_receiver,
+}
 import ./shown { row_in, rows_in, ShownRow }
 import ./timestamp
 
 with scenarios
-
-const arguments =
-  "--listen 127.0.0.1:8090 --results-port 9001 --data data --devices list.csv --codes 1110:3110"
-
-const list = "account,zone,label\n1234,1,Lobby smoke\n1234,2,Stair pull station\n"
-
-fn with_server(scenario: fn()) {
-  scenarios.run(
-    main,
-    settings: arguments.words().list(),
-    files: [("list.csv", list.bytes)],
-    scenario,
-  )
-}
-
-// Sends bytes on the named connection, which stays open, and returns the reply, if any.
-fn send(connection: Str, bytes: [u8]) -> Text {
-  write_bytes(connection, bytes, 2s).bytes().utf8_lossy()
-}
 
 // The frame in which panel 1234 reports an event, such as "1110 01 001".
 fn report(sequence: Int, event: Str, clock_error: Duration = 0s) -> Text {
@@ -36,24 +21,10 @@ fn report(sequence: Int, event: Str, clock_error: Duration = 0s) -> Text {
   frame.wrap("\"ADM-CID\"{sequence.zero_pad(4)}L0#1234[#1234|{event}]{sent_at}")
 }
 
-fn ack(sequence: Int, account: Str = "1234") -> Text {
-  frame.wrap("\"ACK\"{sequence.zero_pad(4)}L0#{account}[]")
-}
-
 fn saved_count() -> Int { stored_rows("entries").size }
 
-fn read_results() -> Text {
-  connect_to("inspector", 9001)
-  reply = write_bytes("inspector", "", 2s)
-  expect reply.is_closed()
-  close("inspector")
-  reply.bytes().utf8_lossy()
-}
-
-fn summary() -> Text { read_results().cut('\n').0 }
-
 test "a walk test can be followed as it goes, and its results are printed at the end" {
-  with_server(() => {
+  with_receiver(() => {
     since = checkpoint()
     expect summary() == "0 of 2 passed, 0 unfinished, 2 silent, 0 unlisted"
     expect send("panel", report(1, "1110 01 001")) == ack(1)
@@ -74,11 +45,10 @@ test "a walk test can be followed as it goes, and its results are printed at the
 }
 
 test "neither a repeated restore nor a refused one finishes a device, even after a restart" {
-  with_server(() => {
+  with_receiver(() => {
     expect send("panel", report(1, "1110 01 001") + report(2, "1110 01 001")) == ack(1) + ack(2)
     expect send("panel", report(3, "3110 01 001")) == ack(3)
-    power_loss()
-    start([])
+    restart_after(power_loss)
 
     expect send("again", report(3, "3110 01 001")) == ack(3)
     expect send("again", report(4, "3110 01 002").replace("002]", "001]")) == ""
@@ -91,7 +61,7 @@ test "neither a repeated restore nor a refused one finishes a device, even after
 }
 
 test "reports are saved and acknowledged, however the stream is split" {
-  with_server(() => {
+  with_receiver(() => {
     first = report(1, "1110 01 001")
     expect send("panel", first[..20]) == ""
     expect send("panel", first[20..] + report(2, "3110 01 001")) == ack(1) + ack(2)
@@ -100,7 +70,7 @@ test "reports are saved and acknowledged, however the stream is split" {
 }
 
 test "a damaged frame gets no reply, and doesn't spoil the next" {
-  with_server(() => {
+  with_receiver(() => {
     good = report(1, "1110 01 001")
     expect send("panel", good.replace("001]", "002]")) == ""
     expect send("panel", good.replace("001]", "01]")) == ""
@@ -110,7 +80,7 @@ test "a damaged frame gets no reply, and doesn't spoil the next" {
 }
 
 test "link tests and unsupported messages are answered, and aren't evidence" {
-  with_server(() => {
+  with_receiver(() => {
     expect send("panel", frame.wrap(`"NULL"0001L0#1234[#1234|1110 01 001]`)) == ack(1)
     expect send("panel", frame.wrap(`"SIA-DCS"0002L0#1234[#1234|1110 01 001]`))
       == frame.wrap(`"DUH"0002L0#1234[]`)
@@ -121,8 +91,7 @@ test "link tests and unsupported messages are answered, and aren't evidence" {
 test "the inspector's tolerance and --allow-untimed decide what counts" {
   (flags, counts_untimed, counts_late) =
     each(("", false, false), ("--allow-untimed", true, false), ("--tolerance 2m", false, true))
-  settings = "{arguments} {flags}".words().list()
-  scenarios.run(main, settings: settings, files: [("list.csv", list.bytes)], () => {
+  with_receiver(flags, () => {
     untimed = frame.wrap(`"ADM-CID"0001L0#1234[#1234|1110 01 001]`)
     expect (send("panel", untimed) == ack(1)) == counts_untimed
     expect (send("panel", report(2, "1110 01 002", clock_error: -110s)) == ack(2)) == counts_late
@@ -132,7 +101,7 @@ test "the inspector's tolerance and --allow-untimed decide what counts" {
 }
 
 test "a report that can't be saved isn't acknowledged" {
-  with_server(() => {
+  with_receiver(() => {
     set_disk_fault(:full)
     expect send("panel", report(1, "1110 01 001")) == ""
     set_disk_fault(:ok)
@@ -142,7 +111,7 @@ test "a report that can't be saved isn't acknowledged" {
 }
 
 test "a panel with a wrong clock is told the time, and counts once it has corrected it" {
-  with_server(() => {
+  with_receiver(() => {
     reply = send("panel", report(1, "1110 01 001", clock_error: each(-45s, 45s)))
     expect reply.contains(`"NAK"0000R0L0A0[]_`)
     expect saved_count() == 0
@@ -152,12 +121,11 @@ test "a panel with a wrong clock is told the time, and counts once it has correc
 }
 
 test "a repeat is acknowledged again and counted once, even after a power failure" {
-  with_server(() => {
+  with_receiver(() => {
     alarm = report(1, "1110 01 001")
     expect send("panel", alarm + alarm) == ack(1) + ack(1)
 
-    power_loss()
-    start([])
+    restart_after(power_loss)
     expect send("again", alarm) == ack(1)
     expect send("again", report(1, "1110 01 001")) == ack(1)
     expect saved_count() == 1
@@ -165,7 +133,7 @@ test "a repeat is acknowledged again and counted once, even after a power failur
 }
 
 test "copies that arrive at once on several connections are counted once" {
-  with_server(() => {
+  with_receiver(() => {
     alarm = report(1, "1110 01 001")
     replies = simulate(only: [], () => tasks.map_index(3, i => send("path-{i}", alarm)))
     expect replies == [ack(1), ack(1), ack(1)]
@@ -175,11 +143,10 @@ test "copies that arrive at once on several connections are counted once" {
 
 // This runs many times, with a crash, a power loss or a bad disk at each write and sync in turn.
 test "whatever fails, an acknowledged report is kept, and its resend is counted once" {
-  with_server(() => {
+  with_receiver(() => {
     reply = simulate(() => send("panel", report(1, "1110 01 001")))
     close("panel")
-    power_loss()
-    start([])
+    restart_after(power_loss)
     if reply != "" { expect reply == ack(1) and saved_count() == 1 }
 
     expect send("panel", report(1, "1110 01 001")) == ack(1)
@@ -196,21 +163,21 @@ test "it won't start with a bad list, codes or tolerance" {
     ("{arguments} --codes FA:FR", "such as 1110:3110"),
     ("{arguments} --tolerance 0s", "at least 1s"),
   )
-  files = [("list.csv", list.bytes), ("empty.csv", "account,zone\n".bytes)]
-  scenarios.run(main, autostart: false, files: files, () => {
+  with_machine(() => {
+    write_file("list.csv", two_devices)
+    write_file("empty.csv", "account,zone\n")
     outcome = run_command(mistake)
     expect outcome.exit_code == 2 and outcome.stderr.contains(complaint)
   })
 }
 
 test "a restore that's resent long after the next alarm doesn't pass the device" {
-  with_server(() => {
+  with_receiver(() => {
     expect send("panel", report(1, "1110 01 001")) == ack(1)
     expect send("panel", report(2, "3110 01 001")) == ack(2)
     expect send("panel", report(3, "1110 01 001")) == ack(3)
     wait(each(1m, 6m, 3h))
-    power_loss()
-    start([])
+    restart_after(power_loss)
 
     expect send("again", report(2, "3110 01 001")) == ack(2)
     expect summary() == "0 of 2 passed, 1 unfinished, 1 silent, 0 unlisted"
@@ -221,7 +188,7 @@ test "a restore that's resent long after the next alarm doesn't pass the device"
 }
 
 test "a restore that was overtaken by the next alarm doesn't pass the device" {
-  with_server(() => {
+  with_receiver(() => {
     // The restore's first copy is damaged, and its resend has a new timestamp or the alarm's own.
     restore = report(1, "3110 01 001")
     alarm = report(2, "1110 01 001")
@@ -235,7 +202,7 @@ test "a restore that was overtaken by the next alarm doesn't pass the device" {
 }
 
 test "a resend whose timestamp has gone stale is acknowledged again, and counted once" {
-  with_server(() => {
+  with_receiver(() => {
     alarm = report(1, "1110 01 001")
     expect send("panel", alarm) == ack(1)
     wait(1m)
@@ -250,7 +217,7 @@ type Step = report(number: Which, is_trip: Bool, clock: Which) | resend(which: u
 test "a panel's last acknowledged copy of a report is acknowledged whenever it's resent" (
   steps: List<Step>,
 ) {
-  with_server(() => {
+  with_receiver(() => {
     var acknowledged = Map<(Int, Bool), Text>()
     for at, step in steps.first_items(12) {
       saved_before = saved_count()
@@ -274,35 +241,14 @@ test "a panel's last acknowledged copy of a report is acknowledged whenever it's
           expect saved_count() == saved_before
         }
         :pause => wait(3m)
-        :restart => {
-          power_loss()
-          start([])
-        }
+        :restart => restart_after(power_loss)
       }
     }
   })
 }
 
-fn with_control(scenario: fn()) {
-  settings = "{arguments} --control-port 9002"
-  scenarios.run(
-    main,
-    settings: settings.words().list(),
-    files: [("list.csv", list.bytes)],
-    scenario,
-  )
-}
-
-// Sends a line to the control port, and returns the answer.
-fn ask(line: Str, connection: Str = "control") -> Text {
-  connect_to(connection, 9002)
-  answer = send(connection, "{line}\n")
-  close(connection)
-  answer
-}
-
 test "a connection to the control port gives one command, which has to be a whole line" {
-  with_control(() => {
+  with_receiver(control_port, () => {
     connect_to("dropped", 9002)
     expect send("dropped", "skip 1234 2 Cut sh") == ""
     close("dropped")
@@ -316,7 +262,7 @@ test "a connection to the control port gives one command, which has to be a whol
 }
 
 test "a command that can't be saved changes nothing, and any other refusal comes first" {
-  with_control(() => {
+  with_receiver(control_port, () => {
     expect send("panel", report(1, "1110 01 001")) == ack(1)
     before = read_results()
     set_disk_fault(:full)
@@ -328,15 +274,14 @@ test "a command that can't be saved changes nothing, and any other refusal comes
     expect read_results() == before
 
     set_disk_fault(:ok)
-    kill()
-    start([])
+    restart_after(kill)
     expect read_results() == before
     expect ask("retest 1234 1 Mended") == "ok: attempt 2\n"
   })
 }
 
 test "a command that may or may not have been saved gets no answer" {
-  with_control(() => {
+  with_receiver(control_port, () => {
     set_disk_fault(:error)
     connect_to("control", 9002)
     reply = write_bytes("control", "skip 1234 2 Locked\n", 2s)
@@ -347,7 +292,7 @@ test "a command that may or may not have been saved gets no answer" {
 // This runs many times, with a crash, a power loss or a bad disk at each write and sync in turn.
 test "whatever fails, a command that got ok is kept, and one that got an error isn't" {
   set_time_limit(120s)
-  with_control(() => {
+  with_receiver(control_port, () => {
     (line, ok, note) = each(
       ("retest 1234 1 Mended", "ok: attempt 2\n", "attempt 2"),
       ("skip 1234 2 Locked", "ok: skipped\n", "Locked"),
@@ -355,7 +300,7 @@ test "whatever fails, a command that got ok is kept, and one that got an error i
     expect send("panel", report(1, "1110 01 001")) == ack(1)
     answer = simulate(() => ask(line))
     if each(true, false) { power_loss() } else { kill() }
-    start(arguments.words().map(word => copy word))  // It needn't have a control port now.
+    start_with(two_devices)  // It needn't have a control port now.
 
     expect saved_count() == 1
     if answer != "" {
@@ -365,7 +310,7 @@ test "whatever fails, a command that got ok is kept, and one that got an error i
 }
 
 test "commands and a report that arrive at once take effect one at a time" {
-  with_control(() => {
+  with_receiver(control_port, () => {
     expect send("panel", report(1, "1110 01 001")) == ack(1)
     restore = report(2, "3110 01 001")
     replies = simulate(only: [], () => tasks.map_index(4, i => {
@@ -387,7 +332,7 @@ test "commands and a report that arrive at once take effect one at a time" {
 }
 
 test "the record is sent on the control port" {
-  with_control(() => {
+  with_receiver(control_port, () => {
     expect ask("skip 1234 2 Locked") == "ok: skipped\n"
     expect ask("record").ends_with("\n1234,002,Stair pull station,1,skipped,0,0,,,,Locked\n")
   })
@@ -404,14 +349,20 @@ fn zone_sends(zone: Int, code: Int, sequence: Int, time: Str, account: Str = "12
   close("panel")
 }
 
+const fire_only = "{control_port} --tolerance 1h"
+const both_codes = "{fire_only} --codes 1115:3115"
+
+fn begin_walk(list: Str) {
+  start_with(list, fire_only)
+  ten_past_noon = timestamp.parse("_12:10:00,01-06-2027") else panic("that's a timestamp")
+  move_clock(ten_past_noon - Clock.now())
+}
+
 test "a walk with retests and a skip gives its record, and outlasts a crash and a change of list" {
   shorter = "account,zone,label\n1234,1,\"Lobby smoke, east\"\n1234,3,Attic heat\n"
   whole = shorter.replace("1234,3", "1234,2,Pull station\n1234,3")
-  files = [("list.csv", whole.bytes), ("shorter.csv", shorter.bytes)]
-  settings = "{arguments} --control-port 9002 --tolerance 1h"
-  scenarios.run(main, settings: settings.words().list(), files: files, () => {
-    move_clock(Moment.from_seconds(1_799_237_400) - Clock.now())  // 12:10:00 on that day
-
+  with_machine(() => {
+    begin_walk(whole)
     zone_sends(2, 1110, 1, "12:00:00")
     zone_sends(2, 1110, 2, "12:00:05")
     zone_sends(2, 3110, 3, "12:00:10")
@@ -457,8 +408,7 @@ test "a walk with retests and a skip gives its record, and outlasts a crash and 
     expect ask("skip 1234 2 Too high") == "error: not silent\n"
     expect read_results() == before
 
-    kill()
-    start([])
+    restart_after(kill)
     expect read_results() == before
     expect ask("record") == """
       account,zone,label,attempt,status,activations,restores,first_activation,last_restore,retest_reason,skip_reason
@@ -478,9 +428,9 @@ test "a walk with retests and a skip gives its record, and outlasts a crash and 
     expect ask("record").lines()[5]
       == "1234,003,Attic heat,1,unfinished,1,0,2027-01-06T12:10:00Z,,,"
 
-    start(settings.replace("list.csv", "shorter.csv").words().map(word => copy word))
+    start_with(shorter, fire_only)
     expect table_rows()[1] == "unlisted|1234|002||3|2|2027-01-06T12:01:05Z|needs restore 1 x 3110"
-    start(settings.words().map(word => copy word))
+    start_with(whole, fire_only)
     expect table_rows()[3] == pull_station
   })
 }
@@ -518,14 +468,11 @@ test "a walk goes on with a code for each device, and is judged by the list at e
     """
   uncoded = coded.lines().map(line => line.cut_last(',').0).join("\n")
   mistaken = coded.replace("heat,1110", "heat,{each("3110", "1120", "110", "smoke")}")
-  files = [("list.csv", uncoded.bytes), ("coded.csv", coded.bytes), ("bad.csv", mistaken.bytes)]
-  earlier = "{arguments} --control-port 9002 --tolerance 1h"
-  settings = "{earlier} --codes 1115:3115"
-  scenarios.run(main, settings: earlier.words().list(), files: files, () => {
-    move_clock(Moment.from_seconds(1_799_237_400) - Clock.now())  // 12:10:00 on that day
+  with_machine(() => {
+    begin_walk(uncoded)
     repeat_walk_with_retests()
 
-    start(settings.replace("list.csv", "coded.csv").words().map(word => copy word))
+    start_with(coded, both_codes)
     expect summary() == "1 of 4 passed, 2 unfinished, 1 silent, 1 unlisted"
     expect table_rows() == [
       "unfinished|1234|002|Pull station|1|1|2027-01-06T12:01:05Z|attempt 2; expected 1115, sent 1110",
@@ -562,11 +509,9 @@ test "a walk goes on with a code for each device, and is judged by the list at e
       1234,004,Kitchen heat,2,passed,1,1,2027-01-06T12:15:00Z,2027-01-06T12:15:05Z,Reprogrammed,
       """
 
-    send_sigterm()
-    refused = run_command(settings.replace("list.csv", "bad.csv"))
-    expect refused.exit_code == 2 and refused.stderr.contains("account 1234 zone 4 has a code")
+    expect complaint_about(mistaken, both_codes).contains("account 1234 zone 4 has a code")
 
-    start(settings.words().map(word => copy word))
+    start_with(uncoded, both_codes)
     expect summary() == "4 of 4 passed, 0 unfinished, 0 silent, 1 unlisted"
     expect ask("record").contains("\n1234,004,Kitchen heat,1,passed,")
   })
@@ -580,17 +525,10 @@ test "every other column that has a heading is named at the start" {
     ("Notes,notes,notes", ["Notes", "notes", "notes"]),
   )
   wide = "account,{others},zone\n1234,{",".repeat(others.count(","))},1\n"
-  scenarios.run(main, autostart: false, files: [("list.csv", wide.bytes)], () => {
-    expect start_and_list_ignored(arguments) == named
+  with_machine(() => {
+    expect start_and_list_ignored(wide) == named
     expect summary() == "0 of 1 passed, 0 unfinished, 1 silent, 0 unlisted"
   })
-}
-
-// Returns the columns that standard error names as ignored.
-fn start_and_list_ignored(settings: Str) -> List<Text> {
-  since = checkpoint()
-  start(settings.words().map(word => copy word))
-  since.log_lines().filter_map(line => copy line.strip_prefix("ignored a column of the list: "))
 }
 
 // After `repeat_walk_with_retests`, this leaves the data folder as the walk with codes does.
@@ -620,16 +558,12 @@ const five_devices = """
 
 const all_passed = "5 of 5 passed, 0 unfinished, 0 silent, 1 unlisted"
 
-fn settings_for(list_name: Str) -> Text {
-  "{arguments.replace("list.csv", list_name)} --control-port 9002 --tolerance 1h --codes 1115:3115"
-}
-
-// Goes on from the walk with codes, on the list of five devices. `other_list` is in other.csv.
-fn with_five_devices(other_list: Str, scenario: fn()) {
-  files = [("list.csv", five_devices.bytes), ("other.csv", other_list.bytes)]
-  scenarios.run(main, settings: settings_for("list.csv").words().list(), files: files, () => {
-    move_clock(Moment.from_seconds(1_799_237_400) - Clock.now())  // 12:10:00 on that day
+// Goes on from the walk with codes, on the list of five devices, and leaves Garage smoke in alarm.
+fn with_five_devices(scenario: fn()) {
+  with_machine(() => {
+    begin_walk(five_devices)
     repeat_walk_with_retests()
+    start_with(five_devices, both_codes)
     repeat_walk_with_codes()
     start([])
     zone_sends(1, 3110, 50, "12:16:00", account: "5678")
@@ -649,7 +583,7 @@ fn finish_garage_smoke() {
 }
 
 test "a device is unfinished until each alarm has a restore that follows it in all three ways" {
-  with_five_devices("", () => {
+  with_five_devices(() => {
     expect summary() == "4 of 5 passed, 1 unfinished, 0 silent, 1 unlisted"
     expect table_rows()[0]
       .ends_with("|needs restore 1 x 3110 (its reports are numbered out of order)")
@@ -670,10 +604,10 @@ fn with_fourth_column(header: Str) -> Text {
 test "a walk is judged by its code column, however the headings are written" {
   header =
     each("account,zone,label,Code", "Account,ZONE,Label,CODE", "account,zone,label,code\u{a0}")
-  with_five_devices(with_fourth_column(header), () => {
+  with_five_devices(() => {
     finish_garage_smoke()
     others = copy table_rows()[..5]
-    expect start_and_list_ignored(settings_for("other.csv")) == []
+    expect start_and_list_ignored(with_fourth_column(header), both_codes) == []
     expect table_rows()[0]
       == "unfinished|5678|001|Garage smoke|3|5|2027-01-06T12:17:15Z|expected 1115, sent 1110"
     expect table_rows()[1..] == others
@@ -681,9 +615,10 @@ test "a walk is judged by its code column, however the headings are written" {
 }
 
 test "codes under any other heading are ignored, and the inspector is told" {
-  with_five_devices(with_fourth_column("account,zone,label,event code"), () => {
+  with_five_devices(() => {
     finish_garage_smoke()
-    expect start_and_list_ignored(settings_for("other.csv")) == [`"event code"`]
+    expect start_and_list_ignored(with_fourth_column("account,zone,label,event code"), both_codes)
+      == [`"event code"`]
     expect summary() == all_passed
   })
 }
@@ -698,25 +633,23 @@ test "it won't start with a heading twice, or with ditto marks" {
       "line 3 ",
     ),
   )
-  with_five_devices(mistaken, () => {
-    send_sigterm()
-    refused = run_command(settings_for("other.csv"))
-    expect refused.exit_code == 2 and refused.stderr.contains(complaint)
+  with_five_devices(() => {
+    expect complaint_about(mistaken, both_codes).contains(complaint)
   })
 }
 
 test "it starts with CRLF, a quoted comma and a doubled quote in the list" {
   quoted = five_devices.replace("Pull station", `"Riser, 6"" valve"`).replace("\n", "\r\n")
-  with_five_devices(quoted, () => {
+  with_five_devices(() => {
     finish_garage_smoke()
-    expect start_and_list_ignored(settings_for("other.csv")) == []
+    expect start_and_list_ignored(quoted, both_codes) == []
     expect row_of(2).label == `Riser, 6" valve` and summary() == all_passed
   })
 }
 
 test "a frame with a byte that isn't UTF-8 is answered and logged by where that byte is" {
   duh = frame.wrap(`"DUH"0021L0#1234[]`)
-  with_five_devices("", () => {
+  with_five_devices(() => {
     finish_garage_smoke()
     before = read_results()
     expect send_latin1(
@@ -745,7 +678,7 @@ fn send_latin1(body: Str, reason: Str) -> Text {
 }
 
 test "a device that a corrected clock holds back says so, and passes after a retest" {
-  with_five_devices("", () => {
+  with_five_devices(() => {
     finish_garage_smoke()
     zone_sends(4, 1110, 21, "12:20:39")
     zone_sends(4, 3110, 22, "12:20:03")
