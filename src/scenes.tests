@@ -1,6 +1,6 @@
 // Steps for the tests that run the real main on a simulated network, disk and clock.
 import server/scenarios {
-  checkpoint, close, connect_to, run_command, send_sigterm, start, write_bytes, write_file,
+  checkpoint, close, connect_to, run_command, start, write_bytes, write_file,
 }
 import ./frame
 import ./main as receiver
@@ -37,9 +37,8 @@ pub fn start_and_list_ignored(list: Str, flags: Str = "") -> List<Text> {
   since.log_lines().filter_map(line => copy line.strip_prefix("ignored a column of the list: "))
 }
 
-// Stops the receiver, expects it to refuse to start on this list, and returns its standard error.
+// Expects the receiver to refuse to start on this list, and returns its standard error.
 pub fn complaint_about(list: Str, flags: Str) -> Text {
-  send_sigterm()
   write_file("list.csv", list)
   refused = run_command("{arguments} {flags}")
   expect refused.exit_code == 2
