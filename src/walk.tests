@@ -1,10 +1,10 @@
 // One long walk test, on the real main and one data folder. It's told in stages, each of which
 // checks what it does. A test of a later stage gets its data folder by running the earlier ones.
-import server/scenarios { checkpoint, close, kill, move_clock, send_sigterm }
+import server/scenarios { checkpoint, close, kill, move_clock, run_command, send_sigterm }
 import ./frame
 import ./helpers { chunk_of }
 import ./scenes {
-  ack, ask, complaint_about, control_port, read_results, restart_after, send,
+  ack, arguments, ask, complaint_about, control_port, read_results, restart_after, send,
   start_and_list_ignored, start_with, summary, with_machine,
 }
 import ./shown { row_in, rows_in, ShownRow }
@@ -12,7 +12,14 @@ import ./timestamp
 
 with scenarios
 
-type Stage = retests | device_codes | misnumbered_restores | corrected_clock
+type Stage =
+  | retests
+  | device_codes
+  | misnumbered_restores
+  | corrected_clock
+  | shared_zone
+  | user_number
+  | forgotten_alarm
 
 // Runs the stages from the first through `last`, and then `afterward`.
 fn walk_through(last: Stage, afterward: fn() = do_nothing) {
@@ -25,6 +32,9 @@ fn walk_through(last: Stage, afterward: fn() = do_nothing) {
         :device_codes => give_devices_codes()
         :misnumbered_restores => send_misnumbered_restores()
         :corrected_clock => correct_the_panels_clock()
+        :shared_zone => send_on_two_lines()
+        :user_number => send_an_opening()
+        :forgotten_alarm => retest_while_in_alarm()
       }
 
       if stage == last { break }
@@ -55,6 +65,13 @@ const all_passed = "5 of 5 passed, 0 unfinished, 0 silent, 1 unlisted"
 fn table_rows() -> List<Text> { rows_in(read_results()).map(row => row.whole()) }
 
 fn row_of(zone: Int, account: Str = "1234") -> ShownRow { row_in(read_results(), zone, account) }
+
+fn record_rows_of(zone: Int) -> List<Text> {
+  ask("record")
+    .lines()
+    .filter(line => line.starts_with("1234,{zone.zero_pad(3)},"))
+    .map(line => copy line)
+}
 
 // A panel sends a report that's stamped with this time on 6 January 2027, and gets its ACK.
 fn zone_sends(zone: Int, code: Int, sequence: Int, time: Str, account: Str = "1234") {
@@ -135,7 +152,7 @@ fn retest_and_skip() {
   expect table_rows()[0]
     == "unfinished|1234|003|Attic heat|1|0|2027-01-06T12:10:00Z|needs restore 1 x 3110"
   expect summary() == "2 of 3 passed, 1 unfinished, 0 silent, 1 unlisted"
-  expect ask("record").lines()[5] == "1234,003,Attic heat,1,unfinished,1,0,2027-01-06T12:10:00Z,,,"
+  expect record_rows_of(3) == ["1234,003,Attic heat,1,unfinished,1,0,2027-01-06T12:10:00Z,,,"]
 
   start_with(shorter, fire_only)
   expect table_rows()[1] == "unlisted|1234|002||3|2|2027-01-06T12:01:05Z|needs restore 1 x 3110"
@@ -190,7 +207,7 @@ fn give_devices_codes() {
   zone_sends(4, 1110, 19, "12:15:00")
   zone_sends(4, 3110, 20, "12:15:05")
   expect row_of(4).status == "passed"
-  expect ask("record").lines().filter(line => line.starts_with("1234,004,")).join("\n") == """
+  expect record_rows_of(4).join("\n") == """
     1234,004,Kitchen heat,1,unfinished,1,1,2027-01-06T12:14:00Z,2027-01-06T12:14:05Z,,
     1234,004,Kitchen heat,2,passed,1,1,2027-01-06T12:15:00Z,2027-01-06T12:15:05Z,Reprogrammed,
     """
@@ -324,4 +341,102 @@ fn correct_the_panels_clock() {
   zone_sends(4, 1110, 23, "12:20:10")
   zone_sends(4, 3110, 24, "12:20:15")
   expect summary() == all_passed
+}
+
+test "partitions and lines that share an account and zone are one device" {
+  walk_through(:shared_zone)
+}
+
+fn send_on_two_lines() {
+  expect send("panel", frame.wrap(`"ADM-CID"0008L1#5678[1110 01 001]_12:21:00,01-06-2027`))
+    == frame.wrap(`"ACK"0008L1#5678[]`)
+  expect send("panel", frame.wrap(`"ADM-CID"0009L2#5678[3110 02 001]_12:21:05,01-06-2027`))
+    == frame.wrap(`"ACK"0009L2#5678[]`)
+
+  since = checkpoint()
+  expect send("panel", frame.wrap(`"ADM-CID"0009R7L3#5678[3110 02 001]_12:21:05,01-06-2027`))
+    == frame.wrap(`"ACK"0009R7L3#5678[]`)
+  expect since.output() == "account 5678 zone 001 code 3110: repeat\n"
+  expect row_of(1, "5678").brief() == "passed 4 6"
+}
+
+test "a user's number is taken for a zone's, in the table but not in the record" {
+  walk_through(:user_number)
+}
+
+fn send_an_opening() {
+  before = ask("record")
+  zone_sends(1, 1401, 25, "12:22:00")
+  expect row_of(1).whole() == "passed|1234|001|Lobby smoke, east|2|2|2027-01-06T12:22:00Z|attempt 2"
+  expect ask("record") == before
+}
+
+test "after a retest, an alarm that was never restored shows only in the record" {
+  walk_through(:forgotten_alarm)
+}
+
+// This leaves Attic heat skipped, and the other four passed.
+fn retest_while_in_alarm() {
+  zone_sends(3, 1115, 26, "12:23:00")
+  expect ask("retest 1234 3 Stuck") == "ok: attempt 3\n"
+  expect ask("skip 1234 3 Isolated") == "ok: skipped\n"
+  expect summary() == "4 of 5 passed, 0 unfinished, 0 silent, 1 unlisted, 1 skipped"
+  expect row_of(3).note == "attempt 3; Isolated"
+  expect record_rows_of(3).last_items(2) == [
+    "1234,003,Attic heat,2,unfinished,2,1,2027-01-06T12:13:00Z,2027-01-06T12:13:05Z,Moved,",
+    "1234,003,Attic heat,3,skipped,0,0,,,Stuck,Isolated",
+  ]
+}
+
+test "a command's zone is any spelling of a whole number, but its account keeps its zeros" {
+  walk_through(:forgotten_alarm, () => {
+    for zone in ["0003", "+3", "3.0"] { expect ask("skip 1234 {zone} Isolated") == "ok: skipped\n" }
+
+    for zone in [`"3"`, "3,4"] {
+      expect ask("skip 1234 {zone} Isolated") == "error: bad command\n"
+    }
+
+    expect ask("skip 01234 3 Isolated") == "error: not listed\n"
+  })
+}
+
+test "a second receiver can't have the first one's data folder, or any of its ports" {
+  first = "{arguments} {both_codes}"
+  on_free_ports = first.replace("8090", "7000").replace("9001", "7001").replace("9002", "7002")
+  on_new_folder = on_free_ports.replace("--data data", "--data other")
+  walk_through(:forgotten_alarm, () => {
+    before = read_results()
+    expect run_command(on_free_ports).exit_code == 3
+    for (free, taken) in [("7000", "8090"), ("7001", "9001"), ("7002", "9002")] {
+      expect run_command(on_new_folder.replace(free, taken)).exit_code == 1
+    }
+
+    expect read_results() == before
+  })
+}
+
+test "a byte order mark, quoted headings and a blank line change only the list's line numbers" {
+  exported = five_devices.replace("account,zone,label", "\u{feff}\"Account\",\"Zone\",\"Label\"\n")
+  walk_through(:forgotten_alarm, () => {
+    before = read_results()
+    send_sigterm()
+    mistaken = exported.replace("1234,3,", "1234,1000,")
+    expect complaint_about(mistaken, both_codes).contains("zone: must be 0 to 999, on line 5")
+
+    since = checkpoint()
+    expect start_and_list_ignored(exported, both_codes) == []
+    expect since.output().starts_with("testing 5 devices, with 38 reports already saved\n")
+    expect read_results() == before
+  })
+}
+
+test "a device may stay unfinished if its timestamps and numbers are both out of order" {
+  walk_through(:forgotten_alarm, () => {
+    zone_sends(1, 1110, 10, "12:24:00", account: "5678")
+    zone_sends(1, 1110, 11, "12:24:20", account: "5678")
+    zone_sends(1, 3110, 13, "12:24:10", account: "5678")
+    zone_sends(1, 3110, 12, "12:24:30", account: "5678")
+    expect row_of(1, "5678").brief()
+      == "unfinished 6 8 needs restore 1 x 3110 (its reports are numbered out of order)"
+  })
 }
