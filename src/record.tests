@@ -1,6 +1,8 @@
 import ./attempts { Order }
 import ./helpers { fire, hear, tamper }
 import ./shown { row_in }
+import ./ids { DeviceId }
+import ./results
 
 fn rows(evidence: State, walk: Plan) -> Text { format(evidence, walk).lines()[1..].join("\n") }
 
@@ -182,6 +184,7 @@ test "any walk with right and wrong codes agrees with a tally of each attempt" (
   code = each("1110", "1137", "")
   walk = plan.parse("account,zone,code\n1234,1,{code}\n", pairs)
   retest = Order { action: :retest, device: DeviceId { account: "1234", zone: 1 }, reason: "Why" }
+
   var evidence = State.new(), made: List<CodedTally> = [CodedTally {}]
   for at, step in steps.first_items(190) {  // These don't reach attempt 99.
     edit tally = made[made.size - 1]

@@ -1,15 +1,12 @@
 // The table that shows the inspector where each device stands.
-import time
 import unicode
-import ./attempts { Attempt, Attempts }
 import ./codes { Codes }
-import ./ids { Code, DeviceId }
-import ./plan { Listing, Plan }
+import ./findings { Finding, Standing }
+import ./ids { DeviceId }
+import ./notes
+import ./plan { Plan }
 import ./state { State }
-import ./verdict { Entry }
-
-// In the order that they're shown, which puts what needs the inspector's attention first.
-pub type Standing = unfinished | silent | unlisted | skipped | passed
+import ./verdict
 
 type Row { device: DeviceId, standing: Standing, cells: List<Text> }
   // What the inspector reads is this device's account and zone, and this standing.
@@ -19,9 +16,6 @@ type Row { device: DeviceId, standing: Standing, cells: List<Text> }
 const headings: List<Text> = [
   "STATUS", "ACCOUNT", "ZONE", "LABEL", "ACTIVATIONS", "RESTORES", "LAST HEARD", "NOTE",
 ]
-
-pub const full_warning: Text =
-  "FULL: new reports are refused, so a device that passed may be in alarm again"
 
 pub fn format(evidence: State, walk: Plan) -> Text {
   // The table has the rows of `make_rows`, and no others.
@@ -38,7 +32,7 @@ pub fn format(evidence: State, walk: Plan) -> Text {
     + if skipped > 0 { ", {skipped} skipped" } else { "" }
   var lines: List<List<Text>> = [headings]
   lines.append(rows.map(row => row.cells))
-  warning = if evidence.report_count() >= state.max_reports { "{full_warning}\n" } else { "" }
+  warning = if evidence.is_full() { "{findings.full_warning}\n" } else { "" }
   "{summary}\n{warning}\n{unicode.format_table(lines, [])}"
 }
 
@@ -69,10 +63,8 @@ fn make_rows(evidence: State, walk: Plan) -> List<Row> {
 
     invariant every listed, _ in walk.listed { _rest.has(listed) or has_row(rows, listed) }
 
-    made = evidence.attempts_of(device)
-    reports = evidence.current_reports(device)
-    standing = standing_of(made[made.size - 1], reports, walk.codes, listing.code)
-    rows.push(make_row(standing, device, listing, made, reports, walk.codes))
+    finding = findings.of_current_attempt(evidence, device, listing, walk.codes)
+    rows.push(make_row(finding, walk.codes))
   }
 
   heard = evidence.devices()
@@ -84,24 +76,11 @@ fn make_rows(evidence: State, walk: Plan) -> List<Row> {
       verdict.status(evidence.history(done), walk.codes) is :silent or has_row(rows, done)
     }
 
-    if walk.listed.has(device) { continue }
-    history = evidence.history(device)
-
-    // With other codes, such as for a low battery or an opening, the number needn't be a zone.
-    if verdict.status(history, walk.codes) is :silent { continue }
-    rows.push(make_row(:unlisted, device, Listing {}, [Attempt {}], history, walk.codes))
+    finding = findings.if_unlisted(evidence, device, walk) else continue
+    rows.push(make_row(finding, walk.codes))
   }
 
   rows.sorted_by(row => Int(row.standing))
-}
-
-// How one of a listed device's attempts stands, given the reports in it.
-pub fn standing_of(attempt: Attempt, reports: [Entry], pairs: Codes, expected: Code?) -> Standing {
-  match verdict.status(reports, pairs, expected) {
-    :passed => :passed
-    :unfinished => :unfinished
-    :silent => if attempt.skip_reason is none { :silent } else { :skipped }
-  }
 }
 
 spec fn has_row(rows: [Row], device: DeviceId) -> Bool {
@@ -127,91 +106,18 @@ spec fn is_right(row: Row, evidence: State, walk: Plan) -> Bool {
   }
 }
 
-// `history` has the reports in the last of the attempts that were `made`.
-fn make_row(
-  standing: Standing,
-  device: DeviceId,
-  listing: Listing,
-  made: Attempts,
-  history: [Entry],
-  pairs: Codes,
-) -> Row {
-  claim result.device == device and result.standing == standing
-
-  activations = history.count(entry => codes.is_activation(entry.code, pairs))
-  restores = history.count(entry => codes.is_restore(entry.code, pairs))
-  last_heard = if history.last() is some(entry) { to_the_second(entry.sent_at) } else { "-" }
-  remark = match made[made.size - 1].skip_reason {
-    some(reason) if standing is :skipped => reason
-    else => note(history, pairs, listing.code)
-  }
+fn make_row(finding: Finding, pairs: Codes) -> Row {
+  claim result.device == finding.device and result.standing == finding.standing
 
   cells: List<Text> = [
-    standing.name,
-    device.account,
-    device.zone.zero_pad(3),
-    listing.label,
-    "{activations}",
-    "{restores}",
-    last_heard,
-    with_attempt(made.size, remark),
+    finding.standing.name,
+    finding.device.account,
+    finding.device.zone.zero_pad(3),
+    finding.label,
+    "{finding.activation_count(pairs)}",
+    "{finding.restore_count(pairs)}",
+    findings.time_of(finding.reports.last()) else "-",
+    notes.note_on(finding, pairs),
   ]
-  Row { device, standing, cells }
-}
-
-pub fn to_the_second(moment: Moment) -> Text { time.Timestamp.of(moment).format_fixed(0) }
-
-fn with_attempt(number: Size, remark: Str) -> Text {
-  if number == 1 { remark } else { join_remarks("attempt {number}", remark) }
-}
-
-fn join_remarks(first: Str, rest: Str) -> Text {
-  if rest == "" { first } else { "{first}; {rest}" }
-}
-
-// Says what stands between a device and a pass.
-fn note(history: [Entry], pairs: Codes, expected: Code?) -> Text {
-  if expected is some(code)
-      and history.all(entry => entry.code != code)
-      and history.last_where(entry => codes.is_activation(entry.code, pairs)) is some(sent) {
-    // The rest is what it would lack if any code would do.
-    mismatch = "expected {code.zero_pad(4)}, sent {sent.code.zero_pad(4)}"
-    return join_remarks(mismatch, what_is_missing(history, pairs, none))
-  }
-
-  what_is_missing(history, pairs, expected)
-}
-
-fn what_is_missing(history: [Entry], pairs: Codes, expected: Code?) -> Text {
-  var owed = List<Text>()
-  for pair in pairs {
-    missing = verdict.restores_owed(history, pair)
-    if missing > 0 { owed.push("{missing} x {pair.restore.zero_pad(4)}") }
-  }
-
-  if not owed.is_empty() {
-    doubt = if history.any(entry => entry.may_be_resend) {
-      " (a report may be a resend)"
-    } else if not history.map(entry => entry.place).is_sorted() {
-      " (its reports are numbered out of order)"
-    } else if not history.map(entry => entry.sent_at).is_sorted() {
-      " (its reports are stamped out of order)"
-    } else {
-      ""
-    }
-
-    return "needs restore {owed.join(", ")}{doubt}"
-  }
-
-  if verdict.has_new_activation(history, pairs, expected) { return "" }
-  if history.any(entry => codes.is_activation(entry.code, pairs)) {
-    return "needs a new activation"
-  }
-
-  if history.any(entry => codes.is_restore(entry.code, pairs)) {
-    return "restored, but never activated"
-  }
-
-  latest = history.last() else return ""
-  "sent only other codes, last {latest.code.zero_pad(4)}"
+  Row { device: finding.device, standing: finding.standing, cells }
 }

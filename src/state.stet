@@ -140,7 +140,7 @@ pub fn State.record(edit self, report: Report, limit: Size = max_reports) -> Out
     return :repeat
   }
 
-  if @entries.size() >= limit { return :no_room }
+  if @is_full(limit) { return :no_room }
   place = @place_of(report)
   furthest_place = max(place, @panels.get(account)?.furthest_place else place)
   entry = Entry { code: event.code, sent_at, may_be_resend: not is_number_reused, place }
@@ -169,6 +169,8 @@ fn State.place_of(self, report: Report) -> Int {
 }
 
 pub fn State.report_count(self) -> Size { @entries.size() }
+
+pub fn State.is_full(self, limit: Size = max_reports) -> Bool { @entries.size() >= limit }
 
 // A device's reports, in the order that they arrived.
 pub fn State.history(self, device: DeviceId) -> List<Entry> {
@@ -273,7 +275,7 @@ pub fn State.carry_out(edit self, order: Order, walk: Plan, limit: Size = max_re
 
   Order { action, device, reason } = order
   if not walk.listed.has(device) { return :refused(:not_listed) }
-  if @entries.size() >= limit { return :refused(:full) }
+  if @is_full(limit) { return :refused(:full) }
 
   key = (device.account, device.zone)
   made = @attempts_of(device)
