@@ -39,8 +39,18 @@ test "a reason can't be blank, or have a control character or bytes that aren't 
 }
 
 test "an account and a zone are read as in the list" {
-  account = each("1234", "01234", "abc", "12", "12G4", "0123456789abcdef", "0123456789abcdef0")
-  zone = each("0", "999", "1000", "0001", "+1", "-1", "1.0", "1.5", "x", "1,2")
+  account = each(
+    "1234",
+    "01234",
+    "abc",
+    "12",
+    "12G4",
+    "0123456789abcdef",
+    "0123456789abcdef0",
+    "\t123\t",
+    "",
+  )
+  zone = each("0", "999", "1000", "0001", "+1", "-1", "1.0", "1.5", "x", "1,2", "\t1\t", "1e2", "")
   list = "account,zone\n{account},{zone}\n"
   listed: DeviceId? = plan.parse(list, [fire]).listed.keys().first() catch _ { none }
   expect order_in("skip {account} {zone} x")?.device == listed

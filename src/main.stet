@@ -27,8 +27,16 @@ data Options is cli.Cli {
   allow_untimed: Bool,  // accept frames that have no timestamp
 }
 
-fn read_plan(list: Path, pairs: Codes) -> Plan {
-  plan.parse(io.read_text(list), pairs) catch e {
+fn read_plan(file: Path, pairs: Codes) -> Plan {
+  {
+    list = io.read_text(file)
+    walk = plan.parse(list, pairs)
+    for heading in plan.ignored_columns(list) {
+      Log.line("ignored a column of the list: {heading}")
+    }
+
+    walk
+  } catch e {
     fail config.exit_error(2, "can't use the list of devices: {e}")
   }
 }
@@ -75,8 +83,6 @@ pub fn main() {
   system.private_file_modes()  // so that this machine's other users can't read what it saves
   options = cli.read<Options>("walktest")
   walk = read_plan(options.devices.path(), options.codes)
-  for heading in walk.ignored_columns { Log.line("ignored a column of the list: {heading}") }
-
   policy = intake.Policy { tolerance: options.tolerance, allows_untimed: options.allow_untimed }
   with saved_state.Store = database.open_in(options.data.path()) {
     // A folder left over from another test would bring its passes with it.

@@ -1,13 +1,13 @@
 // What the inspector is testing: the list of devices, and the codes to expect from them.
 import csv
+import scalars
 import unicode
 import ./codes { Codes }
-import ./ids { Code, DeviceId, Zone }
+import ./ids { Account, Code, DeviceId, Zone }
 
 pub data Plan {
   listed: Map<DeviceId, Listing>,  // In the list's order.
   codes: Codes,
-  ignored_columns: List<Text>,  // Their headings, apart from any that are blank.
 }
 
 // What the list says about a device.
@@ -16,10 +16,24 @@ pub data Listing {
   code: Code? = none,  // The activation that it should send. With none, any given one will do.
 }
 
-type AccountCell = Text where ids.is_hex(it, 3, 16), "must be 3 to 16 hexadecimal digits"
+// An account as the list may write it, in either case.
+data AccountCell { value: Account }
+
+AccountCell is Shown {
+  fn text(self) -> Text { @value }
+}
+
+AccountCell is FromText {
+  misfit = "must be 3 to 16 hexadecimal digits"
+
+  fn read(text: Str) -> AccountCell? { AccountCell { value: try ids.parse_account(text) } }
+}
 
 data ListRow { account: AccountCell, zone: Zone, label: Text = "", code: Text = "" }
 ListRow is csv.Csv
+
+const field_names = csv.column_names<ListRow>()
+const cell_padding = ascii_set(" \t")  // What the decoder trims from a cell.
 
 pub type BadList =
   | empty
@@ -44,19 +58,19 @@ pub BadList is Shown {
 // `list` is CSV with the columns account and zone, and perhaps label and code.
 pub fn parse(list: Str, pairs: Codes) -> Plan {
   refuse_line_breaks(list)
-  (respelled, ignored_columns) = read_headings(list)
   var listed = Map<DeviceId, Listing>()
-  for row in parse_rows(respelled) {
+  for row in decode_rows(respell_headings(list)) {
     device = row.device()
     if listed.has(device) { fail BadList.listed_twice(device) }
     listed[device] = Listing { label: row.label, code: row.expected_code(pairs) }
   }
 
   if listed.is_empty() { fail BadList.empty }
-  Plan { listed, codes: pairs, ignored_columns }
+  Plan { listed, codes: pairs }
 }
 
 // A cell that runs past the end of its line would swallow the devices on the lines that it covers.
+// That's valid CSV, and may be in a column that the decoder skips, so it needs a scan of its own.
 fn refuse_line_breaks(list: Str) {
   var rows = csv.reader(list, ',')
   loop {
@@ -71,36 +85,41 @@ fn refuse_line_breaks(list: Str) {
   }
 }
 
-// Returns the list with ListRow's headings spelled as its fields are, and the other headings.
-fn read_headings(list: Str) -> (Text, List<Text>) {
-  var header = csv.reader(list, ',')
-  if not header.next() { return (list, []) }
+// The headings of the columns that `parse` ignores, apart from any that are blank.
+pub fn ignored_columns(list: Str) -> List<Text> {
+  read_header(list).headings.filter(heading => heading != "" and field_for(heading) is none)
+}
 
-  fields = csv.column_names<ListRow>()
-  var found = Set<Text>(), changes = List<csv.Change>(), ignored = List<Text>()
-  for column, cell in header.row {
-    heading = unicode.trim(cell)
-    name = heading.lower_ascii()
-    if fields.has(name) {
-      if not found.add(name) { fail BadList.heading_twice(name) }
-      changes.push(:set(header.row_number, column, name))
-    } else if heading != "" {
-      ignored.push(heading)
-    }
+data Header { row_number: Size, headings: List<Text> }
+
+fn read_header(list: Str) -> Header {
+  var rows = csv.reader(list, ',')
+  if not rows.next() { return Header { row_number: 1, headings: [] } }
+  Header { row_number: rows.row_number, headings: rows.row.map(cell => copy unicode.trim(cell)) }
+}
+
+// The field of ListRow that a heading names, in any case.
+fn field_for(heading: Str) -> Text? {
+  name = heading.lower_ascii()
+  if field_names.has(name) { name } else { none }
+}
+
+// The decoder needs each heading spelled just as its field is. `csv.Reader.rename_columns` won't
+// do, since that reader refuses ignored columns that share a heading. So this changes the text, and
+// leaves each row on its own line for the decoder's errors to name.
+fn respell_headings(list: Str) -> Text {
+  header = read_header(list)
+  var found = Set<Text>(), changes = List<csv.Change>()
+  for column, heading in header.headings {
+    field = field_for(heading) else continue
+    if not found.add(field) { fail BadList.heading_twice(field) }
+    changes.push(:set(header.row_number, column, field))
   }
 
-  (csv.with_changes(list, csv.Writer.for_programs(','), changes), ignored)
+  csv.with_changes(list, csv.Writer.for_programs(','), changes)
 }
 
-// Reads these as two cells of a list, so that a command can name a device however the list does.
-pub fn parse_device(account: Str, zone: Str) -> DeviceId? {
-  var list = "account,zone\n"
-  csv.add_exact_row(edit list, [account, zone], ',')
-  rows = parse_rows(list) catch _ { return none }
-  rows.first()?.device()  // There's no row if both cells are blank.
-}
-
-fn parse_rows(list: Str) -> List<ListRow> {
+fn decode_rows(list: Str) -> List<ListRow> {
   options = csv.Options {
     header_rules: csv.HeaderRules { duplicate_names: :first },  // Ignored columns may share one.
     max_row_bytes: Size.max_items(),
@@ -110,13 +129,19 @@ fn parse_rows(list: Str) -> List<ListRow> {
   csv.decode_with<ListRow>(list, options, records: records)
 }
 
-fn ListRow.device(self) -> DeviceId {
-  account = ids.parse_account(@account) else panic("an AccountCell is an account")
-  DeviceId { account, zone: @zone }
-}
+fn ListRow.device(self) -> DeviceId { DeviceId { account: @account.value, zone: @zone } }
 
 fn ListRow.expected_code(self, pairs: Codes) -> Code? {
   if @code == "" { return none }
   if ids.parse_code(@code) is some(code) and codes.is_activation(code, pairs) { return code }
   fail BadList.bad_code(@device())
+}
+
+// Reads these as `decode_rows` reads their cells, so that a command can name a device however the
+// list does. That takes in tabs around either, and zones such as 0003, +3 and 3.0.
+pub fn parse_device(account: Str, zone: Str) -> DeviceId? {
+  DeviceId {
+    account: try ids.parse_account(account.trim_chars(cell_padding)),
+    zone: try Zone.of(try scalars.int(zone.trim_chars(cell_padding))),
+  }
 }

@@ -16,6 +16,8 @@ test "a list keeps its order, and labels are optional" {
 test "a list with a mistake is refused" {
   expect parse("account,zone\n", [fire]) fails BadList.empty
   expect problem_with("account,zone\n12ab,1\n12AB,001\n") == "account 12AB zone 1 is listed twice"
+  expect problem_with("account,zone\n12G4,1\n")
+    == "account: must be 3 to 16 hexadecimal digits, on line 2"
 
   row = each("12,1", "12G4,1", "1234,1000", "1234,-1", "1234,", "1234")
   expect problem_with("account,zone\n1234,5\n{row}\n").contains("line 3")
