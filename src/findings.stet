@@ -79,7 +79,7 @@ fn Listed.judge(self, at: Size, pairs: Codes) -> Finding {
 pub fn if_unlisted(evidence: State, device: DeviceId, walk: Plan) -> Finding? {
   if walk.listed.has(device) { return none }
   reports = evidence.history(device)
-  if verdict.status(reports, walk.codes) is :silent { return none }
+  if verdict.is_silent(reports, walk.codes) { return none }
   Finding { device, standing: :unlisted, reports }
 }
 

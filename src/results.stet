@@ -42,7 +42,7 @@ fn make_rows(evidence: State, walk: Plan) -> List<Row> {
   // Every listed device has a row, and so does any other that has activated or restored.
   claim every device, _ in walk.listed { has_row(result, device) }
   claim every device: DeviceId {
-    verdict.status(evidence.history(device), walk.codes) is :silent or has_row(result, device)
+    verdict.is_silent(evidence.history(device), walk.codes) or has_row(result, device)
   }
 
   // A row gives the verdict on its own device's current attempt, and only a listed device can pass.
@@ -73,7 +73,7 @@ fn make_rows(evidence: State, walk: Plan) -> List<Row> {
 
     invariant every listed, _ in walk.listed { has_row(rows, listed) }
     invariant every done in heard[..at] {
-      verdict.status(evidence.history(done), walk.codes) is :silent or has_row(rows, done)
+      verdict.is_silent(evidence.history(done), walk.codes) or has_row(rows, done)
     }
 
     finding = findings.if_unlisted(evidence, device, walk) else continue

@@ -279,7 +279,7 @@ pub fn State.carry_out(edit self, order: Order, walk: Plan, limit: Size = max_re
 
   key = (device.account, device.zone)
   made = @attempts_of(device)
-  is_silent = verdict.status(@current_reports(device), walk.codes) is :silent
+  is_silent = verdict.is_silent(@current_reports(device), walk.codes)
   match action {
     :retest => {
       if is_silent { return :refused(:nothing_to_retest) }

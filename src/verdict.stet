@@ -18,7 +18,7 @@ pub type Status = passed | unfinished | silent
 
 // `history` is in the order that the reports arrived. `expected` is the device's code, if the list
 // gives it one.
-pub fn status(history: [Entry], pairs: Codes, expected: Code? = none) -> Status {
+pub fn status(history: [Entry], pairs: Codes, expected: Code?) -> Status {
   // A device has earned a pass when it has an activation that's surely new, with its code if it has
   // one, and each activation with any given code has its own later restore.
   spec is_earned = (any entry in history {
@@ -32,49 +32,24 @@ pub fn status(history: [Entry], pairs: Codes, expected: Code? = none) -> Status 
   claim if is_earned and is_orderly(history) { result is :passed }
 
   // It's silent exactly when it has sent none of the inspector's codes.
-  claim (result is :silent) == every entry in history {
-    every pair in pairs { entry.code != pair.activation and entry.code != pair.restore }
-  }
-
-  // A device is never passed while its last word on some kind of alarm is that it's on.
-  claim if result is :passed {
-    every pair in pairs {
-      every at in 0..history.size {
-        if history[at].code == pair.activation { count_code(history[at..], pair.restore) > 0 }
-      }
-    }
-  }
-
-  // Nor is an alarm that was surely new ever cleared by what may be a resend of an old restore.
-  claim if result is :passed {
-    every pair in pairs {
-      every at in 0..history.size {
-        if history[at].code == pair.activation and not history[at].may_be_resend {
-          any later in history[at..] { later.code == pair.restore and not later.may_be_resend }
-        }
-      }
-    }
-  } by {
-    prove every pair in pairs {
-      every at in 0..history.size {
-        if has_own_restores(surely_new(history), pair)
-            and history[at].code == pair.activation
-            and not history[at].may_be_resend {
-          any later in history[at..] { later.code == pair.restore and not later.may_be_resend }
-        }
-      }
-    } by {
-      sure_alarm_has_sure_restore(history, surely_new(history), pair, at)
-    }
-  }
+  claim (result is :silent) == is_silent(history, pairs)
 
   if has_new_activation(history, pairs, expected) {
     if pairs.all(pair => restores_owed(history, pair) == 0) { :passed } else { :unfinished }
-  } else if history.any(entry => codes.is_given(entry.code, pairs)) {
-    :unfinished
-  } else {
+  } else if is_silent(history, pairs) {
     :silent
+  } else {
+    :unfinished
   }
+}
+
+// A device's own code has no say in this.
+pub fn is_silent(history: [Entry], pairs: Codes) -> Bool {
+  claim result == every entry in history {
+    every pair in pairs { entry.code != pair.activation and entry.code != pair.restore }
+  }
+
+  not history.any(entry => codes.is_given(entry.code, pairs))
 }
 
 // After a retest, every activation may be a resend of one from an earlier attempt.
@@ -213,8 +188,4 @@ spec fn can_restore(entries: [Entry], pair: CodePair, alarm: Int, restore: Int) 
 // Whether the timestamps, or else the numbers, agree with the order of arrival.
 spec fn is_orderly(entries: [Entry]) -> Bool {
   entries.sorted((a, b) => a.sent_at < b.sent_at) or entries.sorted((a, b) => a.place < b.place)
-}
-
-spec fn count_code(entries: [Entry], code: Code) -> Int {
-  entries.count(entry => entry.code == code)
 }

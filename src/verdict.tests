@@ -30,9 +30,9 @@ test "a restore clears only its own kind of activation" {
 }
 
 test "a restore has to be later by its timestamp, and by its arrival" {
-  expect status([entry(1110, 10), entry(3110, 9)], pairs) == :unfinished
-  expect status([entry(3110, 10), entry(1110, 9)], pairs) == :unfinished
-  expect status([entry(1110, 0), entry(1110, 10), entry(3110, 15), entry(3110, 5)], pairs)
+  expect status([entry(1110, 10), entry(3110, 9)], pairs, none) == :unfinished
+  expect status([entry(3110, 10), entry(1110, 9)], pairs, none) == :unfinished
+  expect status([entry(1110, 0), entry(1110, 10), entry(3110, 15), entry(3110, 5)], pairs, none)
     == :passed
 }
 
@@ -41,19 +41,38 @@ test "a device has to pass both with and without the reports that may be resends
   restore = entry(3110, 0)
   maybe_alarm = Entry { ..alarm, may_be_resend: true }
   maybe_restore = Entry { ..restore, may_be_resend: true }
-  expect status([alarm, restore, alarm, maybe_restore], pairs) == :unfinished
-  expect status([alarm, restore, alarm, maybe_restore, restore], pairs) == :passed
-  expect status([alarm, restore, maybe_alarm], pairs) == :unfinished
-  expect status([alarm, restore, maybe_alarm, maybe_restore], pairs) == :passed
-  expect status([alarm, restore, alarm, maybe_alarm, maybe_restore, maybe_restore], pairs)
+  expect status([alarm, restore, alarm, maybe_restore], pairs, none) == :unfinished
+  expect status([alarm, restore, alarm, maybe_restore, restore], pairs, none) == :passed
+  expect status([alarm, restore, maybe_alarm], pairs, none) == :unfinished
+  expect status([alarm, restore, maybe_alarm, maybe_restore], pairs, none) == :passed
+  expect status([alarm, restore, alarm, maybe_alarm, maybe_restore, maybe_restore], pairs, none)
     == :unfinished
 }
 
 test "activations that may all be resends don't pass a device" {
   maybe_alarm = Entry { ..entry(1110, 0), may_be_resend: true }
   restore = Entry { ..entry(3110, 0), may_be_resend: each(true, false) }
-  expect status([maybe_alarm, restore], pairs) == :unfinished
-  expect status([maybe_alarm, restore, entry(1137, 0), entry(3137, 0)], pairs) == :passed
+  expect status([maybe_alarm, restore], pairs, none) == :unfinished
+  expect status([maybe_alarm, restore, entry(1137, 0), entry(3137, 0)], pairs, none) == :passed
+}
+
+// This doesn't go by pairings, so it doesn't share a mistake in the claims' spec functions.
+test "a device that's in alarm isn't passed, and a possible resend never clears a sure alarm" {
+  choices: [Code; 4] = [1110, 3110, 1137, 3137]
+  for size in 0..=5 {
+    for number in 0..8.pow(size) {
+      digits = List.filled_by(size, at => number / 8.pow(at) % 8)
+      history =
+        digits.map(digit => Entry { ..entry(choices[digit / 2], 0), may_be_resend: digit % 2 == 1 })
+      if status(history, pairs, none) is not :passed { continue }
+      for at, alarm in history {
+        pair = pairs.first_where(one => one.activation == alarm.code) else continue
+        expect history[at..].any(
+          later => later.code == pair.restore and (alarm.may_be_resend or not later.may_be_resend)
+        )
+      }
+    }
+  }
 }
 
 test "a device with a code passes only on that code, and isn't silent once it has sent another" {
@@ -102,7 +121,7 @@ test "every history of up to seven reports agrees with matching them by hand" {
 
       has_passed = (sent.has(1110) or sent.has(1137))
         and pairs.all(pair => unrestored_by_hand(sent, pair) == 0)
-      expect (status(history, pairs) is :passed) == has_passed
+      expect (status(history, pairs, none) is :passed) == has_passed
       for pair in pairs {
         expect (status(history, pairs, expected: pair.activation) is :passed)
           == (has_passed and sent.has(pair.activation))
@@ -172,7 +191,8 @@ fn numbered(code: Code, second: Int, place: Int) -> Entry { Entry { ..entry(code
 test "a pairing can be missed only if that pair's timestamps and numbers are both out of order" {
   alarms: List<Entry> = [numbered(1110, 0, 1), numbered(1110, 20, 2)]
   others: List<Entry> = [numbered(1602, 0, 0), numbered(1137, 0, 0), numbered(3137, 0, 0)]
-  expect status(alarms + [numbered(3110, 10, 3), numbered(3110, 30, 4)] + others, pairs) == :passed
+  expect status(alarms + [numbered(3110, 10, 3), numbered(3110, 30, 4)] + others, pairs, none)
+    == :passed
 
   // The first restore is tried only on the second alarm, which is stamped after it.
   expect restores_owed(alarms + [numbered(3110, 10, 4), numbered(3110, 30, 3)], fire) == 1
@@ -180,5 +200,5 @@ test "a pairing can be missed only if that pair's timestamps and numbers are bot
 
 test "an overtaken restore that keeps its timestamp still clears its own alarm" {
   sent: List<(Code, Int)> = [(1110, 4), (1110, 6), (3110, 7), (3110, 5)]
-  expect status(sent.map(((code, made)) => numbered(code, made, made)), pairs) == :passed
+  expect status(sent.map(((code, made)) => numbered(code, made, made)), pairs, none) == :passed
 }

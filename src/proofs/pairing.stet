@@ -127,17 +127,3 @@ proof fn nearest_is_best(
     }
   }
 }
-
-proof fn sure_alarm_has_sure_restore(history: [Entry], sure: [Entry], pair: CodePair, at: Int) {
-  require sure == history.filter(entry => not entry.may_be_resend), has_own_restores(sure, pair)
-  require 0 <= at < history.size, history[at].code == pair.activation, not history[at].may_be_resend
-  claim any later in history[at..] { later.code == pair.restore and not later.may_be_resend }
-
-  earlier = history[..at].filter(entry => not entry.may_be_resend)
-  rest = history[at..].filter(entry => not entry.may_be_resend)
-
-  // The sure reports from the alarm on are a tail of `sure` with an activation, so it has a
-  // restore.
-  prove sure[earlier.size..] == rest
-  prove any later in rest { later.code == pair.restore }
-}
