@@ -21,8 +21,8 @@ pub fn hear(
   now = Moment.epoch() + time
   body = "\"ADM-CID\"{sequence.zero_pad(4)}L0#{account}[{event}]{timestamp.format(now)}"
   policy = intake.Policy { tolerance: 1s, allows_untimed: false }
-  :record(report, _) = intake.decide(chunk_of(body), now, policy) else panic("the frame is valid")
-  evidence.record(report, limit)
+  :file(report, _) = intake.decide(chunk_of(body), now, policy) else panic("the frame is valid")
+  evidence.file(report, limit)
 }
 
 // Zone 1 of panel 1234 sends these sequence numbers and codes, `step` apart from `time` on.

@@ -21,7 +21,7 @@ pub data Untimely { account: Account, sequence: Sequence, event: Event, sent_at:
 
 // The replies are the bodies of frames.
 pub type Decision =
-  | record(report: Report, ack: Text)
+  | file(report: Report, ack: Text)
   | link_test(ack: Text)
   | untimely(sent: Untimely, ack: Text, nak: Text)  // It gets the ACK only if it's a known copy.
   | refuse(reason: Refusal, reply: Text?)
@@ -59,10 +59,10 @@ pub fn decide(chunk: [u8], now: Moment, policy: Policy) -> Decision {
   claim if not frame.is_intact(chunk) { result is :refuse(_, none) }
 
   // Nor is a report from outside the tolerance ever evidence.
-  claim if result is :record(report, _) { is_timely(report.sent_at, now, policy.tolerance) }
+  claim if result is :file(report, _) { is_timely(report.sent_at, now, policy.tolerance) }
 
   // A report has its own frame's account, number, event and time, and is given that frame's ACK.
-  claim if result is :record(report, ack) {
+  claim if result is :file(report, ack) {
     message.parse(frame.unwrap(chunk).utf8_lossy()) is some(sent)
       and ack == sent.ack()
       and report.account == sent.account
@@ -77,7 +77,7 @@ pub fn decide(chunk: [u8], now: Moment, policy: Policy) -> Decision {
       }
   }
 
-  // A readable report that's intact is never refused outright, and if it's on time it's recorded.
+  // A readable report that's intact is never refused outright, and if it's on time it's accepted.
   claim if frame.is_intact(chunk)
       and message.parse(frame.unwrap(chunk).utf8_lossy()) is some(sent)
       and sent.format == "ADM-CID"
@@ -85,7 +85,7 @@ pub fn decide(chunk: [u8], now: Moment, policy: Policy) -> Decision {
       and contact_id.parse(payload, sent.account) is some(event)
       and timestamp.parse(stamp) is some(sent_at) {
     if is_timely(sent_at, now, policy.tolerance) {
-      result is :record(_, _)
+      result is :file(_, _)
     } else {
       untimely = Untimely { account: sent.account, sequence: sent.sequence, event, sent_at }
       result == :untimely(untimely, sent.ack(), message.nak(now))
@@ -100,7 +100,7 @@ pub fn decide(chunk: [u8], now: Moment, policy: Policy) -> Decision {
 
 fn accept(received: Message, now: Moment, policy: Policy) -> Decision fails Refusal {
   // A report's time is the one in its frame, unless there's none and the inspector allows that.
-  claim if succeeds and result is :record(report, _) {
+  claim if succeeds and result is :file(report, _) {
     received.content.cut(']').1 is some(stamp)
       and if stamp == "" { policy.allows_untimed } else { timestamp.parse(stamp) == report.sent_at }
   }
@@ -130,7 +130,7 @@ fn accept(received: Message, now: Moment, policy: Policy) -> Decision fails Refu
 
   Message { account, sequence, .. } = received
   if is_on_time(sent_at, now, policy.tolerance) {
-    :record(Report { account, sequence, event, sent_at }, received.ack())
+    :file(Report { account, sequence, event, sent_at }, received.ack())
   } else {
     :untimely(Untimely { account, sequence, event, sent_at }, received.ack(), message.nak(now))
   }

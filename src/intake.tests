@@ -11,15 +11,15 @@ fn decide_at_noon(body: [u8], allows_untimed: Bool = false) -> Decision {
   decide(chunk_of(body), noon, Policy { tolerance: 40s, allows_untimed })
 }
 
-fn recorded(sent_at: Moment) -> Decision {
+fn accepted(sent_at: Moment) -> Decision {
   event = Event { code: 1110, partition: 1, zone: 2 }
-  :record(Report { account: "1234", sequence: 7, event, sent_at }, ack)
+  :file(Report { account: "1234", sequence: 7, event, sent_at }, ack)
 }
 
 test "a timestamp may be off by the tolerance, either way, and no more" {
   allows_untimed = each(false, true)
-  expect decide_at_noon("{alarm}_11:59:20,01-06-2027", allows_untimed) == recorded(noon - 40s)
-  expect decide_at_noon("{alarm}_12:00:40,01-06-2027", allows_untimed) == recorded(noon + 40s)
+  expect decide_at_noon("{alarm}_11:59:20,01-06-2027", allows_untimed) == accepted(noon - 40s)
+  expect decide_at_noon("{alarm}_12:00:40,01-06-2027", allows_untimed) == accepted(noon + 40s)
 
   late = each(
     "11:59:19,01-06-2027",
@@ -36,7 +36,7 @@ test "a timestamp may be off by the tolerance, either way, and no more" {
 
 test "a frame with no timestamp counts only if that's allowed, and one with a bad one never does" {
   expect decide_at_noon(alarm) == :refuse(:no_timestamp, nak)
-  expect decide_at_noon(alarm, allows_untimed: true) == recorded(noon)
+  expect decide_at_noon(alarm, allows_untimed: true) == accepted(noon)
   expect decide_at_noon("{alarm}_noon", allows_untimed: true) == :refuse(:bad_timestamp, nak)
 }
 

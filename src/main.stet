@@ -8,7 +8,7 @@ import server/listener
 import server/saved_state
 import ./codes { Codes }
 import ./control
-import ./inspector
+import ./results_port
 import ./intake { Tolerance }
 import ./plan { Plan }
 import ./results
@@ -27,9 +27,9 @@ data Options is cli.Cli {
   allow_untimed: Bool,  // accept frames that have no timestamp
 }
 
-fn read_plan(file: Path, pairs: Codes) -> Plan {
+fn read_plan(path: Path, pairs: Codes) -> Plan {
   {
-    list = io.read_text(file)
+    list = io.read_text(path)
     walk = plan.parse(list, pairs)
     for heading in plan.ignored_columns(list) {
       Log.line("ignored a column of the list: {heading}")
@@ -57,10 +57,10 @@ fn serve_results(port: net.Port, walk: Plan) {
   has_listened = listener.serve(
     "127.0.0.1",
     port,
-    inspector.options,
+    results_port.options,
     number => Console.line("results are at 127.0.0.1:{number}"),
-    connection => inspector.send_results(edit connection, walk),
-    inspector.send_goodbye,
+    connection => results_port.send_results(edit connection, walk),
+    results_port.send_goodbye,
   )
   if not has_listened { tasks.quit(1) }
 }

@@ -14,9 +14,9 @@ pub data Sighting {
   reports_counted: Size,  // How many of the panel's reports had been counted by then.
 }
 
-// `earlier` is the newest of the reports that match `current`. `is_number_reused` says that the
-// panel has since given their sequence number to a different event.
-pub fn is_repeat(earlier: Sighting, current: Sighting, is_number_reused: Bool) -> Bool {
+// `earlier` is the newest of the reports that match `current`. `event_holds_number` says that
+// theirs is the last event to which the panel gave that sequence number.
+pub fn is_repeat(earlier: Sighting, current: Sighting, event_holds_number: Bool) -> Bool {
   // An exact copy is a repeat, however late it comes.
   claim if current.sent_at == earlier.sent_at { result }
 
@@ -29,7 +29,7 @@ pub fn is_repeat(earlier: Sighting, current: Sighting, is_number_reused: Bool) -
   if reports_between == 0 { return true }
 
   // The panel has finished with the earlier report. It has restarted, or never changes its number.
-  if is_number_reused { return false }
+  if not event_holds_number { return false }
 
   current.sent_at - earlier.sent_at <= resend_window and reports_between < half_cycle
 }

@@ -96,7 +96,7 @@ pub spec fn State.filed_in_current(self, device: DeviceId) -> [Entry] {
 
 pub type Outcome = counted | repeat | no_room
 
-pub fn State.record(edit self, report: Report, limit: Size = max_reports) -> Outcome {
+pub fn State.file(edit self, report: Report, limit: Size = max_reports) -> Outcome {
   // Only a report that's counted adds to the evidence, and it adds one entry.
   claim if result is not :counted { identical(@entries, old @entries) }
   claim if result is :counted { @entries.size() == old @entries.size() + 1 }
@@ -131,10 +131,10 @@ pub fn State.record(edit self, report: Report, limit: Size = max_reports) -> Out
   Report { account, sequence, event, sent_at } = report
   key = (account, sequence, event.code, event.partition, event.zone)
   reports_counted = @panels.get(account)?.reports_counted else 0
-  is_number_reused = @numbered.get((account, sequence)) != event
+  event_holds_number = @numbered.get((account, sequence)) == event
 
   if @sightings.get(key) is some(earlier)
-      and repeats.is_repeat(earlier, Sighting { sent_at, reports_counted }, is_number_reused) {
+      and repeats.is_repeat(earlier, Sighting { sent_at, reports_counted }, event_holds_number) {
     // Remember a renewed timestamp, so that a stray copy of this resend is known too.
     if sent_at > earlier.sent_at { @sightings.put(key, Sighting { ..earlier, sent_at }) }
     return :repeat
@@ -143,7 +143,7 @@ pub fn State.record(edit self, report: Report, limit: Size = max_reports) -> Out
   if @is_full(limit) { return :no_room }
   place = @place_of(report)
   furthest_place = max(place, @panels.get(account)?.furthest_place else place)
-  entry = Entry { code: event.code, sent_at, may_be_resend: not is_number_reused, place }
+  entry = Entry { code: event.code, sent_at, may_be_resend: event_holds_number, place }
   @entries.insert((account, event.zone, reports_counted), entry)
   @panels.put(account, Panel { reports_counted: reports_counted + 1, furthest_place })
   @sightings.put(key, Sighting { sent_at, reports_counted: reports_counted + 1 })

@@ -58,12 +58,12 @@ fn respond(chunk: [u8], now: Moment, policy: intake.Policy) -> Text? {
 
   // Nothing is saved but the report in that frame.
   claim before save(saved) {
-    last intake.decide returned :record(report, _) and saved == report
+    last intake.decide returned :file(report, _) and saved == report
   }
 
   // Every report is offered to the store, and gets its acknowledgment exactly when it's saved.
   claim last intake.decide returned decision and match decision {
-    :record(_, ack) => if save returned true {
+    :file(_, ack) => if save returned true {
       result == ack
     } else {
       save returned false and result is none
@@ -78,7 +78,7 @@ fn respond(chunk: [u8], now: Moment, policy: intake.Policy) -> Text? {
   }
 
   match intake.decide(chunk, now, policy) {
-    :record(report, ack) => if save(report) { ack } else { none }
+    :file(report, ack) => if save(report) { ack } else { none }
     :link_test(ack) => ack
     :untimely(sent, ack, nak) => if database.state().is_known_copy(sent) {
       Console.line(describe(sent.account, sent.event, :repeat))
@@ -104,17 +104,15 @@ fn save(report: intake.Report) -> Bool {
   claim saved_state.Database.change.calls.size == 1
   claim result == (saved_state.Database<State>.change<Outcome>(_, _) returned :counted | :repeat)
 
-  // What the store says is what `record` said of this report.
-  claim before State.record(_, recorded, limit) {
-    recorded == report and limit == state.max_reports
-  }
+  // What the store says is what `file` said of this report.
+  claim before State.file(_, filed, limit) { filed == report and limit == state.max_reports }
 
-  claim if result { State.record returned :counted | :repeat }
+  claim if result { State.file returned :counted | :repeat }
 
   outcome = database.change(rules.no_caller(), (evidence, _) => {
-    claim last State.record returned recorded and result == recorded
+    claim last State.file returned filed and result == filed
 
-    evidence.record(report)
+    evidence.file(report)
   }) catch e {
     Log.line("can't save a report from {report.account}, so it wasn't acknowledged: {e}")
     return false

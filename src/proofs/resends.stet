@@ -1,5 +1,5 @@
 // What becomes of a report that comes after any run of others. Nothing calls these functions. Each
-// records the reports in turn, and is here for its claims.
+// files the reports in turn, and is here for its claims.
 part of state
 
 // A panel sends `first`, and it's counted. Then any `others` come, from any panels, and then
@@ -33,7 +33,7 @@ pub fn outcome_of_resend(
     state.last_filed_with(resend)?.may_be_resend == true
   }
 
-  if state.record(first) is not :counted { return none }
+  if state.file(first) is not :counted { return none }
   for at, other in others {
     invariant if (old state).is_valid() { state.is_valid() }
     invariant state.sighting_of(first) is some(seen) and seen.sent_at >= first.sent_at
@@ -43,10 +43,10 @@ pub fn outcome_of_resend(
     invariant has_reused_number(first, others)
       or state.numbered.row((first.account, first.sequence)) == first.event
 
-    _ = state.record(other)
+    _ = state.file(other)
   }
 
-  state.record(resend)
+  state.file(resend)
 }
 
 // A new data folder gets any `earlier` reports, and then `report`.
@@ -69,10 +69,10 @@ pub fn outcome_after(earlier: [Report], report: Report) -> (Outcome, State) {
     invariant state.sighting_of(report) is none
       or any done in earlier[..at] { matches(done, report) }
 
-    _ = state.record(other)
+    _ = state.file(other)
   }
 
-  outcome = state.record(report)
+  outcome = state.file(report)
   (outcome, state)
 }
 
@@ -92,7 +92,7 @@ pub fn is_known_after(earlier: [Report], report: Report) -> (Bool, State) {
       }
     }
 
-    _ = state.record(other)
+    _ = state.file(other)
   }
 
   Report { account, sequence, event, sent_at } = report

@@ -21,7 +21,7 @@ pub fn outcome_in_attempt(edit state: State, report: Report) -> Outcome {
     }
   }
 
-  state.record(report)
+  state.file(report)
 }
 
 // A device is retested, and then any `later` reports come, from any panels.
@@ -59,7 +59,7 @@ pub fn status_after_retest(
       has_sent(later, order.device, entry.code) and (entry.may_be_resend or not resends_only)
     }
 
-    _ = state.record(report)
+    _ = state.file(report)
   }
 
   expected = walk.listed.get(order.device)?.code
