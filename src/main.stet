@@ -41,40 +41,48 @@ fn read_plan(path: Path, pairs: Codes) -> Plan {
   }
 }
 
-fn serve_panels(address: net.Address, policy: intake.Policy) {
-  has_listened = listener.serve(
-    address.host,
-    address.port,
-    talk.options,
-    port => Console.line("listening for panels on {address.line_with_port(port)}"),
-    connection => talk.handle_connection(edit connection, policy),
-    talk.send_goodbye,
-  )
-  if not has_listened { tasks.quit(1) }
+// The receiver exits if it can't listen on any one of its ports.
+fn serve(
+  host: net.Host,
+  port: net.Port,
+  options: listener.Options,
+  announce: concurrent fn(Int),
+  handle: concurrent fn(edit listener.Connection) fails listener.EndReason,
+  send_goodbye: concurrent fn(net.Conn, listener.EndReason),
+) {
+  if not listener.serve(host, port, options, announce, handle, send_goodbye) { tasks.quit(1) }
 }
 
-fn serve_results(port: net.Port, walk: Plan) {
-  has_listened = listener.serve(
-    "127.0.0.1",
-    port,
-    results_port.options,
-    number => Console.line("results are at 127.0.0.1:{number}"),
-    connection => results_port.send_results(edit connection, walk),
-    results_port.send_goodbye,
+fn serve_ports(options: Options, walk: Plan) {
+  policy = intake.Policy { tolerance: options.tolerance, allows_untimed: options.allow_untimed }
+  _ = tasks.all(
+    () => serve(
+      options.listen.host,
+      options.listen.port,
+      talk.options,
+      port => Console.line("listening for panels on {options.listen.line_with_port(port)}"),
+      connection => talk.handle_connection(edit connection, policy),
+      talk.send_goodbye,
+    ),
+    () => serve(
+      "127.0.0.1",
+      options.results_port,
+      results_port.options,
+      port => Console.line("results are at 127.0.0.1:{port}"),
+      connection => results_port.send_results(edit connection, walk),
+      results_port.send_goodbye,
+    ),
+    () => if options.control_port is some(control_port) {
+      serve(
+        "127.0.0.1",
+        control_port,
+        control.options,
+        port => Console.line("commands go to 127.0.0.1:{port}"),
+        connection => control.handle_connection(edit connection, walk),
+        control.send_goodbye,
+      )
+    },
   )
-  if not has_listened { tasks.quit(1) }
-}
-
-fn serve_control(port: net.Port, walk: Plan) {
-  has_listened = listener.serve(
-    "127.0.0.1",
-    port,
-    control.options,
-    number => Console.line("commands go to 127.0.0.1:{number}"),
-    connection => control.handle_connection(edit connection, walk),
-    control.send_goodbye,
-  )
-  if not has_listened { tasks.quit(1) }
 }
 
 // The exit code is 2 for a bad option or list, 3 if the data is in use, 4 if it's damaged, and 1
@@ -83,20 +91,12 @@ pub fn main() {
   system.private_file_modes()  // so that this machine's other users can't read what it saves
   options = cli.read<Options>("walktest")
   walk = read_plan(options.devices.path(), options.codes)
-  policy = intake.Policy { tolerance: options.tolerance, allows_untimed: options.allow_untimed }
   with saved_state.Store = database.open_in(options.data.path()) {
     // A folder left over from another test would bring its passes with it.
     earlier = database.state().report_count()
     Console.line("testing {walk.listed.size} devices, with {earlier} reports already saved")
 
-    database.upkeep().run(() => {
-      _ = tasks.all(
-        () => serve_panels(options.listen, policy),
-        () => serve_results(options.results_port, walk),
-        () => if options.control_port is some(port) { serve_control(port, walk) },
-      )
-    })
-
+    database.upkeep().run(() => serve_ports(options, walk))
     Console.print(results.format(database.state(), walk).trim_end())
   }
 }
