@@ -1,6 +1,6 @@
 // What was found in one attempt at one device. The table and the record are both made from these.
 import time
-import ./attempts { Attempts, Reason }
+import ./attempts { Attempt, Reason }
 import ./codes { Codes }
 import ./ids { Code, DeviceId }
 import ./plan { Listing, Plan }
@@ -14,7 +14,7 @@ pub data Finding {
   device: DeviceId,
   standing: Standing,
   reports: List<Entry>,  // In the order that they arrived.
-  label: Text = "",
+  label: Str = "",
   expected: Code? = none,  // The device's code, if the list gives it one.
   attempt_number: Size = 1,
   retest_reason: Reason? = none,
@@ -25,21 +25,13 @@ pub data Finding {
 pub const full_warning: Text =
   "FULL: new reports are refused, so a device that passed may be in alarm again"
 
-// All that's known of a listed device.
-data Listed { device: DeviceId, listing: read Listing, made: Attempts, history: List<Entry> }
-
-fn look_up(evidence: State, device: DeviceId, listing: Listing) -> Listed {
-  Listed { device, listing, made: evidence.attempts_of(device), history: evidence.history(device) }
-}
-
 pub fn of_current_attempt(
   evidence: State,
   device: DeviceId,
   listing: Listing,
   pairs: Codes,
 ) -> Finding {
-  listed = look_up(evidence, device, listing)
-  listed.judge(listed.made.size - 1, pairs)
+  judge(device, listing, evidence.attempts_of(device), evidence.current_reports(device), pairs)
 }
 
 pub fn of_every_attempt(
@@ -48,26 +40,37 @@ pub fn of_every_attempt(
   listing: Listing,
   pairs: Codes,
 ) -> List<Finding> {
-  listed = look_up(evidence, device, listing)
-  List.filled_by(listed.made.size, at => listed.judge(at, pairs))
+  made = evidence.attempts_of(device)
+  history = evidence.history(device)
+  List.filled_by(made.size, at => {
+    judge(device, listing, made[..at + 1], attempts.reports_in(made, at, history), pairs)
+  })
 }
 
-fn Listed.judge(self, at: Size, pairs: Codes) -> Finding {
-  attempt = @made[at]
-  reports = attempts.reports_in(@made, at, @history)
-  standing: Standing = match verdict.status(reports, pairs, @listing.code) {
+// `reports` are those in the last of the attempts `so_far`.
+fn judge(
+  device: DeviceId,
+  listing: Listing,
+  so_far: [Attempt],
+  take reports: List<Entry>,
+  pairs: Codes,
+) -> Finding {
+  from listing
+
+  attempt = so_far[so_far.size - 1]
+  standing: Standing = match verdict.status(reports, pairs, listing.code) {
     :passed => :passed
     :unfinished => :unfinished
     :silent => if attempt.skip_reason is none { :silent } else { :skipped }
   }
 
   Finding {
-    device: @device,
+    device,
     standing,
     reports,
-    label: @listing.label,
-    expected: @listing.code,
-    attempt_number: at + 1,
+    label: listing.label,
+    expected: listing.code,
+    attempt_number: so_far.size,
     retest_reason: attempt.retest_reason,
     skip_reason: if standing is :skipped { attempt.skip_reason } else { none },
   }

@@ -1,4 +1,4 @@
-// The record that the inspector files: every attempt at every device, as CSV.
+// The record that the inspector hands in: every attempt at every device, as CSV.
 import csv
 import ./codes { Codes }
 import ./findings { Finding }
