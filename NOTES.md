@@ -38,11 +38,9 @@
   taken as they arrived.
 - With `--allow-untimed`, a report with no timestamp is given the time that it arrived.
 - A report with a code that the inspector didn't give is acknowledged and saved, and affects no status.
-- A data folder holds 250,000 reports. After that, new ones get no reply and the results say FULL.
 
 ### Devices
 - An account's case doesn't matter, but its leading zeros do.
-- The partition plays no part in identifying a device.
 - Each pair of codes is matched by itself, so reports with other codes can't make it miss a pairing. A
   restore with nothing to restore is ignored, and isn't kept for a later activation.
 - If a device has a code, and every activation with that code is marked as a possible resend, it
