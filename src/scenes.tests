@@ -16,12 +16,12 @@ pub const two_devices = "account,zone,label\n1234,1,Lobby smoke\n1234,2,Stair pu
 // The receiver is installed, but not started.
 pub fn with_machine(scenario: fn()) { scenarios.run(receiver.main, autostart: false, scenario) }
 
-// The receiver is running on the list of two devices.
+// The receiver is running on the list of two devices. Use this for a test that calls `simulate`,
+// which can delay a receiver that `start_with` first started for longer than `send` waits.
 pub fn with_receiver(flags: Str = "", scenario: fn()) {
-  with_machine(() => {
-    start_with(two_devices, flags)
-    scenario()
-  })
+  settings = "{arguments} {flags}"
+  files = [("list.csv", two_devices.bytes)]
+  scenarios.run(receiver.main, settings: settings.words().list(), files: files, scenario)
 }
 
 // Starts the receiver on this list, after stopping it if it's running.
