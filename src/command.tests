@@ -48,9 +48,25 @@ test "an account and a zone are read as in the list" {
     "0123456789abcdef",
     "0123456789abcdef0",
     "\t123\t",
+    "\u{feff}123",
     "",
   )
-  zone = each("0", "999", "1000", "0001", "+1", "-1", "1.0", "1.5", "x", "1,2", "\t1\t", "1e2", "")
+  zone = each(
+    "0",
+    "999",
+    "1000",
+    "0001",
+    "+1",
+    "-1",
+    "1.0",
+    "1.5",
+    "x",
+    "1,2",
+    "\t1\t",
+    "1e2",
+    "1e+2",
+    "",
+  )
   list = "account,zone\n{account},{zone}\n"
   listed: DeviceId? = plan.parse(list, [fire]).listed.keys().first() catch _ { none }
   expect order_in("skip {account} {zone} x")?.device == listed

@@ -1,6 +1,5 @@
 // What the inspector is testing: the list of devices, and the codes to expect from them.
 import csv
-import scalars
 import unicode
 import ./codes { Codes }
 import ./ids { Account, Code, DeviceId, Zone }
@@ -29,11 +28,12 @@ AccountCell is FromText {
   fn read(text: Str) -> AccountCell? { AccountCell { value: try ids.parse_account(text) } }
 }
 
+// With no headings, as in `decode_cells`, the cells fill these fields in order.
 data ListRow { account: AccountCell, zone: Zone, label: Text = "", code: Text = "" }
 ListRow is csv.Csv
 
 const field_names = csv.column_names<ListRow>()
-const cell_padding = ascii_set(" \t")  // What the decoder trims from a cell.
+const row_options = csv.RecordOptions { allow_missing: ["label", "code"], trim_cells: true }
 
 pub type BadList =
   | empty
@@ -125,8 +125,7 @@ fn decode_rows(list: Str) -> List<ListRow> {
     max_row_bytes: Size.max_items(),
   }
 
-  records = csv.RecordOptions { allow_missing: ["label", "code"], trim_cells: true }
-  csv.decode_with<ListRow>(list, options, records: records)
+  csv.decode_with<ListRow>(list, options, records: row_options)
 }
 
 fn ListRow.device(self) -> DeviceId { DeviceId { account: @account.value, zone: @zone } }
@@ -137,11 +136,16 @@ fn ListRow.expected_code(self, pairs: Codes) -> Code? {
   fail BadList.bad_code(@device())
 }
 
-// Reads these as `decode_rows` reads their cells, so that a command can name a device however the
-// list does. That takes in tabs around either, and zones such as 0003, +3 and 3.0.
+// A command can name a device however the list can. Only the decoder knows all the ways to write a
+// zone, such as 0003, +3, 3.0 and 1e+2, so the two words are given to it as the cells of one row.
 pub fn parse_device(account: Str, zone: Str) -> DeviceId? {
-  DeviceId {
-    account: try ids.parse_account(account.trim_chars(cell_padding)),
-    zone: try Zone.of(try scalars.int(zone.trim_chars(cell_padding))),
-  }
+  decode_cells([account, zone]).device() catch _ { none }
+}
+
+fn decode_cells(cells: [Text]) -> ListRow {
+  var line = ""
+  csv.add_exact_row(edit line, cells, ',')
+  var row = csv.reader(line, ',')
+  _ = row.next()
+  row.decode<ListRow>(row_options)
 }
